@@ -1,0 +1,18 @@
+# Notes
+
+## Open questions
+- Should a blank rewrite be refused? SPEC.md rejects a segment only for its placeholders, and a copy
+  editor may mean to delete a passage, so a blank one is applied if it loses no required
+  placeholder. A caller whose file format uses "" for "not translated yet" has to leave those out.
+- SPEC.md speaks of a "required" placeholder without saying which ones are. Here all of them are,
+  except the pairs of kinds that the caller classifies as optional, such as emphasis.
+
+## Rules that must always hold
+1. If I return every segment unchanged, I get an equal tree back.
+2. Nothing that I marked as protected shows up in a segment.
+3. Nothing that I marked as protected is changed, lost or doubled, whatever comes back.
+4. A rewrite that loses a required placeholder, invents one or crosses two pairs never reaches my
+   document. One that only moves them around is accepted.
+5. A bad rewrite costs me that one segment. All the others still apply, even its own footnotes.
+6. I'm told of every segment that was left in its original wording, and why.
+7. Words stay words: text that looks like a placeholder never turns into markup.

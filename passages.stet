@@ -1,0 +1,4 @@
+// Extracts whole passages from a document tree, with numbered placeholders for inline markup, and
+// rebuilds the tree from rewritten passages whose placeholders may have moved.
+
+pub module
