@@ -1,0 +1,88 @@
+// How a segment is written as text. `{1}` and `{/1}` are the two ends of a pair, `{2/}` is a single
+// placeholder, and a brace that belongs to the words is doubled.
+
+import scan
+
+// One occurrence of a placeholder's number in a segment.
+pub type Mark = open(Int) | close(Int) | single(Int)
+
+pub type Piece = words(Text) | mark(Mark)
+
+// A brace that's neither doubled nor part of a mark. The offset counts bytes.
+pub data StrayBrace { offset: Int }
+
+const braces = ascii_set(`{}`)
+const digits = ascii_set("0123456789")
+
+pub Mark is Shown {
+  fn text(self) -> Text {
+    match self {
+      :open(number) => "\{{number}}"
+      :close(number) => "\{/{number}}"
+      :single(number) => "\{{number}/}"
+    }
+  }
+}
+
+pub fn write(pieces: [Piece]) -> Text {
+  var text = ""
+  for piece in pieces {
+    match piece {
+      :words(words) => text.add(words.replace(`{`, `{{`).replace(`}`, `}}`))
+      :mark(mark) => text.add("{mark}")
+    }
+  }
+
+  text
+}
+
+// Splits a text into marks and the words between them, which are never empty.
+//
+// A stray brace is refused, and not taken as a word, because it's most likely what's left of a
+// damaged mark such as `{ 1}`, which would otherwise be printed in the document.
+pub fn read(text: Str) -> List<Piece> fails StrayBrace {
+  var input = scan.new(text), pieces = List<Piece>()
+  loop {
+    decreases input.remaining()
+
+    words = read_words(edit input)
+    if not words.is_empty() { pieces.push(:words(words)) }
+    if input.is_at_end() { return pieces }
+
+    offset = input.offset()
+    mark = read_mark(edit input) else fail StrayBrace { offset }
+    pieces.push(:mark(mark))
+  }
+}
+
+// Reads up to the next brace that isn't doubled.
+fn read_words(edit input: scan.Scanner) -> Text {
+  claim input.remaining() <= (old input).remaining()
+
+  var words = ""
+  loop {
+    decreases input.remaining()
+
+    words.add(input.eat_until_one_of(braces))
+    if input.eat(`{{`) {
+      words.push('{')
+    } else if input.eat(`}}`) {
+      words.push('}')
+    } else {
+      return words
+    }
+  }
+}
+
+fn read_mark(edit input: scan.Scanner) -> Mark? {
+  claim if result is not none { input.remaining() < (old input).remaining() }
+
+  if not input.eat(`{`) { return none }
+  is_close = input.eat("/")
+  number = try input.eat_while(digits).bytes.parse_digits(10)
+  if input.eat(`}`) {
+    return if is_close { :close(number) } else { :open(number) }
+  }
+
+  if not is_close and input.eat(`/}`) { :single(number) } else { none }
+}
