@@ -1,0 +1,165 @@
+// Decides whether the marks in a rewrite can stand for the markup of its segment.
+
+import json { Json }
+import ./notation { Mark }
+
+// What a number in a segment stands for. Only an optional pair may be left out of a rewrite.
+pub type Placeholder = pair | optional_pair | single
+
+pub Placeholder is Json
+
+pub type Problem =
+  | stray_brace(Int)  // At this byte offset, there's a brace that isn't doubled or part of a mark.
+  | invented(Mark)
+  | repeated(Mark)
+  | lost(Mark)
+  | backwards(Int)     // This pair closes before it opens.
+  | crossed(Int, Int)  // The second pair opens inside the first, and closes outside it.
+
+pub Problem is Shown {
+  fn text(self) -> Text {
+    match self {
+      :stray_brace(offset) => "the brace at byte {offset} isn't doubled or part of a placeholder"
+      :invented(mark) => "{mark} isn't in the original"
+      :repeated(mark) => "{mark} is used more than once"
+      :lost(mark) => "{mark} is missing"
+      :backwards(number) => "{Mark.close(number)} comes before {Mark.open(number)}"
+      :crossed(outer, inner) => "the pairs {Mark.open(outer)} and {Mark.open(inner)} cross"
+    }
+  }
+}
+
+// Placeholder number n is at index n - 1, here and below.
+pub spec fn is_acceptable(marks: [Mark], placeholders: [Placeholder]) -> Bool {
+  invents_nothing(marks, placeholders)
+    and repeats_nothing(marks)
+    and loses_nothing(marks, placeholders)
+    and opens_first(marks)
+    and crosses_nothing(marks)
+}
+
+pub spec fn invents_nothing(marks: [Mark], placeholders: [Placeholder]) -> Bool {
+  every mark in marks {
+    match mark {
+      :open(n) | :close(n) => 1 <= n <= placeholders.size and placeholders[n - 1] != :single
+      :single(n) => 1 <= n <= placeholders.size and placeholders[n - 1] == :single
+    }
+  }
+}
+
+pub spec fn repeats_nothing(marks: [Mark]) -> Bool {
+  every j in 0..marks.size {
+    every i in 0..j { marks[i] != marks[j] }
+  }
+}
+
+pub spec fn loses_nothing(marks: [Mark], placeholders: [Placeholder]) -> Bool {
+  every i, placeholder in placeholders {
+    match placeholder {
+      :single => marks.has(:single(i + 1))
+      :pair => marks.has(:open(i + 1)) and marks.has(:close(i + 1))
+      :optional_pair => marks.has(:open(i + 1)) == marks.has(:close(i + 1))
+    }
+  }
+}
+
+pub spec fn opens_first(marks: [Mark]) -> Bool {
+  every at, mark in marks {
+    if mark is :close(n) { marks[..at].has(:open(n)) }
+  }
+}
+
+// A pair that opens inside another has closed by the time the other does.
+pub spec fn crosses_nothing(marks: [Mark]) -> Bool {
+  every k in 0..marks.size {
+    every j in 0..k {
+      every i in 0..j {
+        if marks[i] is :open(outer) and marks[j] is :open(inner) and marks[k] == :close(outer) {
+          marks[..k].has(:close(inner))
+        }
+      }
+    }
+  }
+}
+
+pub fn check(marks: [Mark], placeholders: [Placeholder]) fails Problem {
+  claim succeeds == is_acceptable(marks, placeholders)
+
+  // Nesting comes last, so that a pair with a missing end isn't reported as crossing another.
+  used = used_marks(marks, placeholders)
+  check_losses(used, placeholders)
+  check_nesting(marks)
+}
+
+fn is_offered(mark: Mark, placeholders: [Placeholder]) -> Bool {
+  match mark {
+    :open(n) | :close(n) => n >= 1 and placeholders.get(n - 1) is some(:pair | :optional_pair)
+    :single(n) => n >= 1 and placeholders.get(n - 1) is some(:single)
+  }
+}
+
+fn used_marks(marks: [Mark], placeholders: [Placeholder]) -> Set<Mark> fails Problem {
+  claim succeeds == (invents_nothing(marks, placeholders) and repeats_nothing(marks))
+  claim if succeeds {
+    every mark: Mark { result.has(mark) == marks.has(mark) }
+  }
+
+  var used = Set<Mark>()
+  for mark in marks {
+    if not is_offered(mark, placeholders) { fail :invented(mark) }
+    if used.has(mark) { fail :repeated(mark) }
+    used.add(mark)
+  }
+
+  used
+}
+
+fn check_losses(used: Set<Mark>, placeholders: [Placeholder]) fails Problem {
+  for index, placeholder in placeholders {
+    number = index + 1
+    if placeholder == :single {
+      if not used.has(:single(number)) { fail :lost(:single(number)) }
+    } else if placeholder == :pair or used.has(:open(number)) or used.has(:close(number)) {
+      if not used.has(:open(number)) { fail :lost(:open(number)) }
+      if not used.has(:close(number)) { fail :lost(:close(number)) }
+    }
+  }
+}
+
+fn check_nesting(marks: [Mark]) fails Problem {
+  proved require repeats_nothing(marks)
+  claim succeeds == (opens_first(marks) and crosses_nothing(marks))
+
+  var unclosed = List<Int>()
+  spec var starts = List<Int>()  // Where each of the unclosed pairs opened.
+  for at, mark in marks {
+    invariant opens_first(marks[..at])
+    invariant crosses_nothing(marks[..at])
+    invariant starts.size == unclosed.size
+    invariant every j in 0..starts.size {
+      every i in 0..j { starts[i] < starts[j] }
+    }
+
+    invariant every i, start in starts { 0 <= start < at and marks[start] == :open(unclosed[i]) }
+    invariant every number in unclosed { not marks[..at].has(:close(number)) }
+    invariant every i in 0..at {
+      if marks[i] is :open(number) { starts.has(i) or marks[..at].has(:close(number)) }
+    }
+
+    match mark {
+      :open(number) => {
+        unclosed.push(number)
+        spec starts = starts + [at]
+      }
+      :close(number) => {
+        innermost = unclosed.pop() else fail :backwards(number)
+        if innermost != number {
+          fail if unclosed.has(number) { :crossed(number, innermost) } else { :backwards(number) }
+        }
+
+        spec starts = starts[..starts.size - 1]
+      }
+      :single(_) => {}
+    }
+  }
+}

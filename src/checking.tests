@@ -1,0 +1,50 @@
+// Checks a rewrite of `{1}…{/1} {2}…{/2} {3/}`, in which the second pair is optional.
+fn check_text(text: Str) {
+  marks = notation.read(text).filter_map(piece => if piece is :mark(mark) { mark } else { none })
+  check(marks, [:pair, :optional_pair, :single])
+}
+
+test "placeholders may be reordered and nested, and an optional pair left out" {
+  text = each(
+    `{1}{/1}{2}{/2}{3/}`,
+    `{3/}{2}{/2}{1}{/1}`,
+    `{2}{1}{3/}{/1}{/2}`,
+    `{1}{2}{/2}{/1}{3/}`,
+    `{3/}{1}{/1}`,
+  )
+  expect check_text(text) succeeds
+}
+
+test "a required placeholder can't be lost, and nor can half of an optional pair" {
+  expect check_text(`{1}{/1}`) fails :lost(:single(3))
+  expect check_text(`{3/}`) fails :lost(:open(1))
+  expect check_text(`{1}{3/}`) fails :lost(:close(1))
+  expect check_text(`{1}{2}{/1}{3/}`) fails :lost(:close(2))
+  expect check_text(`{1}{/2}{/1}{3/}`) fails :lost(:open(2))
+}
+
+test "a placeholder can't be invented, reshaped or repeated" {
+  expect check_text(`{1}{/1}{3/}{4/}`) fails :invented(:single(4))
+  expect check_text(`{0}{/0}{1}{/1}{3/}`) fails :invented(:open(0))
+  expect check_text(`{1/}{3/}`) fails :invented(:single(1))
+  expect check_text(`{1}{/1}{3}{/3}`) fails :invented(:open(3))
+  expect check_text(`{1}{/1}{3/}{3/}`) fails :repeated(:single(3))
+  expect check_text(`{1}{/1}{3/}{1}{/1}`) fails :repeated(:open(1))
+}
+
+test "pairs can't cross or run backwards" {
+  expect check_text(`{1}{2}{/1}{/2}{3/}`) fails :crossed(1, 2)
+  expect check_text(`{/1}{1}{3/}`) fails :backwards(1)
+  expect check_text(`{2}{/1}{1}{/2}{3/}`) fails :backwards(1)
+}
+
+fn message(problem: Problem) -> Text { "{problem}" }
+
+test message {
+  :stray_brace(4)       => "the brace at byte 4 isn't doubled or part of a placeholder"
+  :invented(:single(4)) => `{4/} isn't in the original`
+  :repeated(:open(1))   => `{1} is used more than once`
+  :lost(:close(2))      => `{/2} is missing`
+  :backwards(1)         => `{/1} comes before {1}`
+  :crossed(1, 2)        => `the pairs {1} and {2} cross`
+}
