@@ -1,0 +1,74 @@
+// Turns an outline's passages into segments.
+
+import json { Json }
+import ./checking { Placeholder }
+import ./notation { Piece }
+import ./outline { Part, Run }
+
+// A passage, as it's shown to a translator or an editor.
+pub data Segment {
+  id: Int,  // Its position in the list of segments.
+  text: Text,
+  placeholders: List<Placeholder>,  // Placeholder number n is at index n - 1.
+  anchor: Anchor? = none,
+}
+
+// The sentence that a caption or a footnote is in, and the placeholder that stands for it there.
+pub data Anchor { segment_id: Int, placeholder: Int }
+
+pub Segment is Json
+
+// Lists the segments in document order, so a sentence comes before its footnotes. Placeholders are
+// numbered in document order too. Rebuilding relies on both.
+pub fn segments_of<Tag: Owned>(root: Part<Tag>) -> List<Segment> {
+  var segments = List<Segment>()
+  collect(root, none, edit segments)
+  segments
+}
+
+fn collect<Tag: Owned>(part: Part<Tag>, anchor: Anchor?, edit segments: List<Segment>) {
+  match part {
+    :text(_) | :sealed(_) => {}
+    :span(span) => for inner in span.parts { collect(inner, anchor, edit segments) }
+    :container(container) => for run in container.runs {
+      if run.is_passage {
+        collect_passage(run, anchor, edit segments)
+      } else {
+        for inner in run.parts { collect(inner, anchor, edit segments) }
+      }
+    }
+  }
+}
+
+fn collect_passage<Tag: Owned>(run: Run<Tag>, anchor: Anchor?, edit segments: List<Segment>) {
+  // The segment takes its place now, since drafting it adds those of its footnotes.
+  id = segments.size
+  segments.push(Segment { id, text: "", placeholders: [], anchor })
+
+  var draft = Draft { id }
+  draft.add(run.parts, edit segments)
+  segments[id].text = notation.write(draft.pieces)
+  segments[id].placeholders = draft.placeholders
+}
+
+type Draft { id: Int, pieces: List<Piece> = [], placeholders: List<Placeholder> = [] }
+
+fn Draft.add<Tag: Owned>(edit self, parts: [Part<Tag>], edit segments: List<Segment>) {
+  for part in parts {
+    number = @placeholders.size + 1
+    match part {
+      :text(text) => @pieces.push(:words(text))
+      :span(span) => {
+        @placeholders.push(if span.is_optional { :optional_pair } else { :pair })
+        @pieces.push(:mark(:open(number)))
+        @add(span.parts, edit segments)
+        @pieces.push(:mark(:close(number)))
+      }
+      :container(_) | :sealed(_) => {
+        @placeholders.push(:single)
+        @pieces.push(:mark(:single(number)))
+        collect(part, Anchor { segment_id: @id, placeholder: number }, edit segments)
+      }
+    }
+  }
+}
