@@ -1,7 +1,7 @@
 // Decides whether the marks in a rewrite can stand for the markup of its segment.
 
 import json { Json }
-import ./notation { Mark }
+import ./notation { Mark, Piece }
 
 // What a number in a segment stands for. Only an optional pair may be left out of a rewrite.
 pub type Placeholder = pair | optional_pair | single
@@ -82,7 +82,18 @@ pub spec fn crosses_nothing(marks: [Mark]) -> Bool {
   }
 }
 
-pub fn check(marks: [Mark], placeholders: [Placeholder]) fails Problem {
+// Reads a rewrite, and fails unless it's safe to put in the document.
+pub fn checked_pieces(text: Str, placeholders: [Placeholder]) -> List<Piece> fails Problem {
+  pieces = notation.read(text) catch stray { fail :stray_brace(stray.offset) }
+  check(marks_in(pieces), placeholders)
+  pieces
+}
+
+pub fn marks_in(pieces: [Piece]) -> List<Mark> {
+  pieces.filter_map(piece => if piece is :mark(mark) { mark } else { none })
+}
+
+fn check(marks: [Mark], placeholders: [Placeholder]) fails Problem {
   claim succeeds == is_acceptable(marks, placeholders)
 
   // Nesting comes last, so that a pair with a missing end isn't reported as crossing another.

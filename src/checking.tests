@@ -1,8 +1,5 @@
 // Checks a rewrite of `{1}…{/1} {2}…{/2} {3/}`, in which the second pair is optional.
-fn check_text(text: Str) {
-  marks = notation.read(text).filter_map(piece => if piece is :mark(mark) { mark } else { none })
-  check(marks, [:pair, :optional_pair, :single])
-}
+fn check_text(text: Str) { _ = checked_pieces(text, [:pair, :optional_pair, :single]) }
 
 test "placeholders may be reordered and nested, and an optional pair left out" {
   text = each(
@@ -36,6 +33,10 @@ test "pairs can't cross or run backwards" {
   expect check_text(`{1}{2}{/1}{/2}{3/}`) fails :crossed(1, 2)
   expect check_text(`{/1}{1}{3/}`) fails :backwards(1)
   expect check_text(`{2}{/1}{1}{/2}{3/}`) fails :backwards(1)
+}
+
+test "a damaged placeholder is refused, even an optional one" {
+  expect check_text(`{1}{/1}{3/}{ 2}{/ 2}`) fails :stray_brace(11)
 }
 
 fn message(problem: Problem) -> Text { "{problem}" }

@@ -1,0 +1,55 @@
+// Decides what becomes of each segment, given the rewrites that came back.
+
+import json { Json }
+import ./checking { Problem }
+import ./notation { Piece }
+import ./segments { Segment }
+
+// New wording for a segment. `source` is the text that was sent out. It keeps a rewrite from
+// landing on another passage if the document has been edited since, and the ids have shifted.
+pub data Rewrite { id: Int, source: Text, text: Text }
+
+pub Rewrite is Json
+
+// Why a segment was left in its original wording.
+pub type Reason = not_returned | conflicting | rejected(Problem)
+
+pub Reason is Shown {
+  fn text(self) -> Text {
+    match self {
+      :not_returned => "no rewrite of it was returned"
+      :conflicting => "different rewrites of it were returned"
+      :rejected(problem) => "{problem}"
+    }
+  }
+}
+
+pub type Outcome = unchanged | changed(List<Piece>) | kept(Reason)
+
+pub fn Rewrite.is_for(self, segments: [Segment]) -> Bool {
+  segments.get(@id) is some(segment) and segment.text == @source
+}
+
+// Returns an outcome for each segment.
+pub fn outcomes(segments: [Segment], rewrites: [Rewrite]) -> List<Outcome> {
+  var returned = List.filled(segments.size, List<Text>())
+  for rewrite in rewrites {
+    if rewrite.is_for(segments) { returned[rewrite.id].push(rewrite.text) }
+  }
+
+  List.filled_by(segments.size, id => outcome(segments[id], returned[id]))
+}
+
+fn outcome(segment: Segment, texts: [Text]) -> Outcome {
+  text = texts.first() else return :kept(:not_returned)
+
+  // Picking one would make the document depend on the order in which they arrived.
+  if texts.any(other => other != text) { return :kept(:conflicting) }
+  if text == segment.text { return :unchanged }
+
+  pieces = checking.checked_pieces(text, segment.placeholders) catch problem {
+    return :kept(:rejected(problem))
+  }
+
+  :changed(pieces)
+}
