@@ -4,7 +4,10 @@
 pub module
 
 import ./src/checking
+import ./src/notation
 import ./src/outline { Part }
+import ./src/rebuilding
+import ./src/rewrites
 import ./src/segments
 import ./src/tree
 
@@ -14,9 +17,25 @@ pub type Role = tree.Role
 pub type Segment = segments.Segment
 pub type Anchor = segments.Anchor
 pub type Placeholder = checking.Placeholder
+pub type Rewrite = segments.Rewrite
+pub type Reason = rewrites.Reason
+pub type Problem = checking.Problem
+pub type Mark = notation.Mark
 
 // A document's segments, along with a copy of the document to rebuild from.
 pub type Extraction<Tag: Owned> { root: Part<Tag>, pub readonly segments: List<Segment> }
+
+pub data Rebuilt<Tag: Owned> {
+  document: Element<Tag>,
+  kept: List<Kept>,          // The segments that were left in their original wording, in order.
+  unmatched: List<Rewrite>,  // The rewrites whose id and source aren't those of any segment.
+}
+
+pub data Kept { id: Int, reason: Reason }
+
+pub Kept is Shown {
+  fn text(self) -> Text { "segment {@id} was left as it was: {@reason}" }
+}
 
 // A short way to write a node that's an element.
 pub fn element<Tag: Owned>(take tag: Tag, take children: List<Node<Tag>> = []) -> Node<Tag> {
@@ -32,4 +51,18 @@ pub fn extract<Tag: Owned + Copy>(
   root = outline.outline(document, role_of)
   found = segments.segments_of(root)
   Extraction { root, segments: found }
+}
+
+// Returns the document with every acceptable rewrite applied. The rewrites may be in any order.
+// This can be called again, as for another language.
+pub fn Extraction.rebuild<Tag: Owned + Copy>(self, returned: [Rewrite]) -> Rebuilt<Tag> {
+  outcomes = rewrites.outcomes(@segments, returned)
+  :element(document) = rebuilding.rebuild(@root, outcomes) else panic("the root is an element")
+
+  var kept = List<Kept>()
+  for id, outcome in outcomes {
+    if outcome is :kept(reason) { kept.push(Kept { id, reason }) }
+  }
+
+  Rebuilt { document, kept, unmatched: returned.filter(rewrite => not rewrite.is_for(@segments)) }
 }

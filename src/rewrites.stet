@@ -1,15 +1,8 @@
 // Decides what becomes of each segment, given the rewrites that came back.
 
-import json { Json }
 import ./checking { Problem }
 import ./notation { Piece }
-import ./segments { Segment }
-
-// New wording for a segment. `source` is the text that was sent out. It keeps a rewrite from
-// landing on another passage if the document has been edited since, and the ids have shifted.
-pub data Rewrite { id: Int, source: Text, text: Text }
-
-pub Rewrite is Json
+import ./segments { Rewrite, Segment }
 
 // Why a segment was left in its original wording.
 pub type Reason = not_returned | conflicting | rejected(Problem)
@@ -25,10 +18,6 @@ pub Reason is Shown {
 }
 
 pub type Outcome = unchanged | changed(List<Piece>) | kept(Reason)
-
-pub fn Rewrite.is_for(self, segments: [Segment]) -> Bool {
-  segments.get(@id) is some(segment) and segment.text == @source
-}
 
 // Returns an outcome for each segment.
 pub fn outcomes(segments: [Segment], rewrites: [Rewrite]) -> List<Outcome> {

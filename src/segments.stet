@@ -1,7 +1,8 @@
-// Turns an outline's passages into segments.
+// The segments that are sent out, the rewrites that come back, and how an outline's passages become
+// segments.
 
 import json { Json }
-import ./checking { Placeholder }
+import ./checking { Placeholder, Problem }
 import ./notation { Piece }
 import ./outline { Part, Run }
 
@@ -16,7 +17,26 @@ pub data Segment {
 // The sentence that a caption or a footnote is in, and the placeholder that stands for it there.
 pub data Anchor { segment_id: Int, placeholder: Int }
 
+// New wording for a segment. `source` is the text that was sent out. It keeps a rewrite from
+// landing on another passage if the document has been edited since, and the ids have shifted.
+pub data Rewrite { id: Int, source: Text, text: Text }
+
 pub Segment is Json
+pub Rewrite is Json
+
+pub fn Segment.rewritten(self, take text: Text) -> Rewrite {
+  Rewrite { id: @id, source: @text, text }
+}
+
+// Says why this text would be rejected, so that an editor can warn before it's sent back.
+pub fn Segment.problem_with(self, text: Str) -> Problem? {
+  _ = checking.checked_pieces(text, @placeholders) catch problem { return problem }
+  none
+}
+
+pub fn Rewrite.is_for(self, segments: [Segment]) -> Bool {
+  segments.get(@id) is some(segment) and segment.text == @source
+}
 
 // Lists the segments in document order, so a sentence comes before its footnotes. Placeholders are
 // numbered in document order too. Rebuilding relies on both.
