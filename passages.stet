@@ -56,6 +56,12 @@ pub fn extract<Tag: Owned + Copy>(
 // Returns the document with every acceptable rewrite applied. The rewrites may be in any order.
 // This can be called again, as for another language.
 pub fn Extraction.rebuild<Tag: Owned + Copy>(self, returned: [Rewrite]) -> Rebuilt<Tag> {
+  // A segment is reported exactly when its own rewrites can't be used, whatever the others are.
+  claim every id, segment in @segments {
+    result.kept.any(kept => kept.id == id)
+      == not rewrites.is_usable(segment, rewrites.texts_for(id, segment, returned))
+  }
+
   outcomes = rewrites.outcomes(@segments, returned)
   :element(document) = rebuilding.rebuild(@root, outcomes) else panic("the root is an element")
 

@@ -29,6 +29,10 @@ pub Problem is Shown {
   }
 }
 
+pub spec fn is_sound(text: Str, placeholders: [Placeholder]) -> Bool {
+  notation.read(text) returns pieces and is_acceptable(marks_in(pieces), placeholders)
+}
+
 // Placeholder number n is at index n - 1, here and below.
 pub spec fn is_acceptable(marks: [Mark], placeholders: [Placeholder]) -> Bool {
   invents_nothing(marks, placeholders)
@@ -84,6 +88,9 @@ pub spec fn crosses_nothing(marks: [Mark]) -> Bool {
 
 // Reads a rewrite, and fails unless it's safe to put in the document.
 pub fn checked_pieces(text: Str, placeholders: [Placeholder]) -> List<Piece> fails Problem {
+  claim succeeds == is_sound(text, placeholders)
+  claim if succeeds { notation.read(text) returns pieces and result == pieces }
+
   pieces = notation.read(text) catch stray { fail :stray_brace(stray.offset) }
   check(marks_in(pieces), placeholders)
   pieces

@@ -19,10 +19,48 @@ pub Reason is Shown {
 
 pub type Outcome = unchanged | changed(List<Piece>) | kept(Reason)
 
+pub spec fn texts_for(id: Int, segment: Segment, rewrites: [Rewrite]) -> [Text] {
+  rewrites
+    .filter(rewrite => rewrite.id == id and rewrite.source == segment.text)
+    .map(rewrite => rewrite.text)
+}
+
+pub spec fn is_usable(segment: Segment, texts: [Text]) -> Bool {
+  texts.size > 0
+    and (every text in texts { text == texts[0] })
+    and (texts[0] == segment.text or checking.is_sound(texts[0], segment.placeholders))
+}
+
+// Says whether this is the right outcome for a segment for which these texts were returned.
+pub spec fn is_due(outcome: Outcome, segment: Segment, texts: [Text]) -> Bool {
+  is_agreed = texts.size > 0 and every text in texts { text == texts[0] }
+  is_new = is_agreed and texts[0] != segment.text
+  match outcome {
+    :kept(:not_returned) => texts.size == 0
+    :kept(:conflicting) => texts.size > 0 and not is_agreed
+    :unchanged => is_agreed and not is_new
+    :kept(:rejected(_)) => is_new and not checking.is_sound(texts[0], segment.placeholders)
+    :changed(pieces) => is_new
+      and checking.is_sound(texts[0], segment.placeholders)
+      and notation.read(texts[0]) returns read
+      and pieces == read
+  }
+}
+
 // Returns an outcome for each segment.
 pub fn outcomes(segments: [Segment], rewrites: [Rewrite]) -> List<Outcome> {
+  claim result.size == segments.size
+  claim every id, segment in segments {
+    is_due(result[id], segment, texts_for(id, segment, rewrites))
+  }
+
   var returned = List.filled(segments.size, List<Text>())
-  for rewrite in rewrites {
+  for at, rewrite in rewrites {
+    invariant returned.size == segments.size
+    invariant every id, segment in segments {
+      returned[id] == texts_for(id, segment, rewrites[..at])
+    }
+
     if rewrite.is_for(segments) { returned[rewrite.id].push(rewrite.text) }
   }
 
@@ -30,6 +68,8 @@ pub fn outcomes(segments: [Segment], rewrites: [Rewrite]) -> List<Outcome> {
 }
 
 fn outcome(segment: Segment, texts: [Text]) -> Outcome {
+  claim is_due(result, segment, texts)
+
   text = texts.first() else return :kept(:not_returned)
 
   // Picking one would make the document depend on the order in which they arrived.
