@@ -48,6 +48,9 @@ pub fn extract<Tag: Owned + Copy>(
   document: Element<Tag>,
   role_of: pure fn(Tag) -> Role,
 ) -> Extraction<Tag> {
+  claim segments.is_numbered(result.segments)
+  claim identical(outline.original(result.root), :element(document))
+
   root = outline.outline(document, role_of)
   found = segments.segments_of(root)
   Extraction { root, segments: found }
@@ -58,8 +61,16 @@ pub fn extract<Tag: Owned + Copy>(
 pub fn Extraction.rebuild<Tag: Owned + Copy>(self, returned: [Rewrite]) -> Rebuilt<Tag> {
   // A segment is reported exactly when its own rewrites can't be used, whatever the others are.
   claim every id, segment in @segments {
-    result.kept.any(kept => kept.id == id)
-      == not rewrites.is_usable(segment, rewrites.texts_for(id, segment, returned))
+    rewrites.is_usable(id, segment, returned) or result.kept.any(kept => kept.id == id)
+  }
+
+  claim every kept in result.kept {
+    @segments.get(kept.id) is some(segment) and not rewrites.is_usable(kept.id, segment, returned)
+  }
+
+  claim result.unmatched == returned.filter(rewrite => not rewrite.is_for(@segments))
+  claim if every rewrite in returned { rewrite.text == rewrite.source } {
+    identical(Node<Tag>.element(result.document), outline.original(@root))
   }
 
   outcomes = rewrites.outcomes(@segments, returned)

@@ -17,8 +17,27 @@ pub data Container<Tag: Owned> { tag: Tag, runs: List<Run<Tag>> }
 // A block, or all the siblings between two blocks. It's a passage if it has words of its own.
 pub data Run<Tag: Owned> { parts: List<Part<Tag>>, is_passage: Bool }
 
+// The node that a part was made from.
+pub spec fn original<Tag: Owned + Copy>(part: Part<Tag>) -> Node<Tag> {
+  match part {
+    :text(text) => :text(text)
+    :sealed(element) => :element(element)
+    :span(span) =>
+      :element(Element { tag: span.tag, children: span.parts.map(inner => original(inner)) })
+    :container(container) => {
+      children = container.runs.flat_map(run => run.parts.map(inner => original(inner)))
+
+      // They came from one list, so they always fit in one, but a spec has to cover any outline.
+      fitted = if children.size <= Size.max_items() { children } else { [] }
+      :element(Element { tag: container.tag, children: fitted })
+    }
+  }
+}
+
 // The root holds the passages whatever its role is, unless it's protected.
 pub fn outline<Tag: Owned + Copy>(root: Element<Tag>, role_of: pure fn(Tag) -> Role) -> Part<Tag> {
+  claim identical(original(result), :element(root))
+
   match role_of(root.tag) {
     :protected_inline | :protected_block => :sealed(root)
     :block | :inline | :optional_inline | :embedded => :container(container_of(root, role_of))
@@ -29,8 +48,16 @@ fn container_of<Tag: Owned + Copy>(
   element: Element<Tag>,
   role_of: pure fn(Tag) -> Role,
 ) -> Container<Tag> {
+  claim identical(original(:container(result)), :element(element))
+
   var runs = List<Run<Tag>>(), pending = List<Part<Tag>>()
-  for child in element.children {
+  for at, child in element.children {
+    invariant identical(
+      runs.flat_map(run => run.parts.map(inner => original(inner)))
+        + pending.map(inner => original(inner)),
+      element.children[..at],
+    )
+
     part = part_of(child, role_of)
     if child is :element(inner) and role_of(inner.tag).ends_passage() {
       if not pending.is_empty() { runs.push(run_of(replace(edit pending, []))) }
@@ -45,6 +72,8 @@ fn container_of<Tag: Owned + Copy>(
 }
 
 fn part_of<Tag: Owned + Copy>(node: Node<Tag>, role_of: pure fn(Tag) -> Role) -> Part<Tag> {
+  claim identical(original(result), node)
+
   element = match node {
     :text(text) => return :text(text)
     :element(element) => element
@@ -59,13 +88,21 @@ fn part_of<Tag: Owned + Copy>(node: Node<Tag>, role_of: pure fn(Tag) -> Role) ->
       :container(Container { tag: element.tag, runs: [] })
     }
     :inline | :optional_inline => {
-      parts = element.children.map(child => part_of(child, role_of))
+      var parts = List<Part<Tag>>()
+      for at, child in element.children {
+        invariant identical(parts.map(inner => original(inner)), element.children[..at])
+
+        parts.push(part_of(child, role_of))
+      }
+
       :span(Span { tag: element.tag, is_optional: role == :optional_inline, parts })
     }
   }
 }
 
 fn run_of<Tag: Owned>(take parts: List<Part<Tag>>) -> Run<Tag> {
+  claim identical(result.parts, old parts)
+
   is_passage = has_words(parts)
   Run { parts, is_passage }
 }

@@ -3,15 +3,21 @@
 // This visits passages and placeholders in document order, which is how segments.stet numbers them.
 
 import ./notation { Piece }
-import ./outline { Container, Part, Run }
+import ./outline { Part, Run, original }
 import ./rewrites { Outcome }
 import ./tree { Element, Node }
 
 // What a placeholder stands for.
 type Slot<Tag: Owned> = pair(Tag) | single(Node<Tag>) | used
 
+pub spec fn changes_nothing(outcomes: [Outcome]) -> Bool {
+  every outcome in outcomes { outcome is not :changed(_) }
+}
+
 // There's an outcome for each of the outline's passages.
 pub fn rebuild<Tag: Owned + Copy>(root: Part<Tag>, outcomes: [Outcome]) -> Node<Tag> {
+  claim if changes_nothing(outcomes) { identical(result, original(root)) }
+
   var next_id = 0
   node_of(root, outcomes, edit next_id)
 }
@@ -21,6 +27,8 @@ fn node_of<Tag: Owned + Copy>(
   outcomes: [Outcome],
   edit next_id: Int,
 ) -> Node<Tag> {
+  claim if changes_nothing(outcomes) { identical(result, original(part)) }
+
   match part {
     :text(text) => :text(text)
     :sealed(element) => :element(element)
@@ -40,6 +48,8 @@ fn nodes_of<Tag: Owned + Copy>(
   outcomes: [Outcome],
   edit next_id: Int,
 ) -> List<Node<Tag>> {
+  claim if changes_nothing(outcomes) { identical(result, parts.map(part => original(part))) }
+
   var nodes = List<Node<Tag>>()
   for part in parts { nodes.push(node_of(part, outcomes, edit next_id)) }
   nodes
@@ -50,6 +60,8 @@ fn nodes_of_run<Tag: Owned + Copy>(
   outcomes: [Outcome],
   edit next_id: Int,
 ) -> List<Node<Tag>> {
+  claim if changes_nothing(outcomes) { identical(result, run.parts.map(part => original(part))) }
+
   if run.is_passage {
     id = next_id
     next_id += 1

@@ -25,7 +25,8 @@ pub spec fn texts_for(id: Int, segment: Segment, rewrites: [Rewrite]) -> [Text] 
     .map(rewrite => rewrite.text)
 }
 
-pub spec fn is_usable(segment: Segment, texts: [Text]) -> Bool {
+pub spec fn is_usable(id: Int, segment: Segment, rewrites: [Rewrite]) -> Bool {
+  texts = texts_for(id, segment, rewrites)
   texts.size > 0
     and (every text in texts { text == texts[0] })
     and (texts[0] == segment.text or checking.is_sound(texts[0], segment.placeholders))

@@ -40,15 +40,23 @@ pub fn Rewrite.is_for(self, segments: [Segment]) -> Bool {
   segments.get(@id) is some(segment) and segment.text == @source
 }
 
+pub spec fn is_numbered(segments: [Segment]) -> Bool {
+  every id, segment in segments { segment.id == id }
+}
+
 // Lists the segments in document order, so a sentence comes before its footnotes. Placeholders are
 // numbered in document order too. Rebuilding relies on both.
 pub fn segments_of<Tag: Owned>(root: Part<Tag>) -> List<Segment> {
+  claim is_numbered(result)
+
   var segments = List<Segment>()
   collect(root, none, edit segments)
   segments
 }
 
 fn collect<Tag: Owned>(part: Part<Tag>, anchor: Anchor?, edit segments: List<Segment>) {
+  claim if is_numbered(old segments) { is_numbered(segments) }
+
   match part {
     :text(_) | :sealed(_) => {}
     :span(span) => for inner in span.parts { collect(inner, anchor, edit segments) }
@@ -63,6 +71,8 @@ fn collect<Tag: Owned>(part: Part<Tag>, anchor: Anchor?, edit segments: List<Seg
 }
 
 fn collect_passage<Tag: Owned>(run: Run<Tag>, anchor: Anchor?, edit segments: List<Segment>) {
+  claim if is_numbered(old segments) { is_numbered(segments) }
+
   // The segment takes its place now, since drafting it adds those of its footnotes.
   id = segments.size
   segments.push(Segment { id, text: "", placeholders: [], anchor })
@@ -76,6 +86,8 @@ fn collect_passage<Tag: Owned>(run: Run<Tag>, anchor: Anchor?, edit segments: Li
 type Draft { id: Int, pieces: List<Piece> = [], placeholders: List<Placeholder> = [] }
 
 fn Draft.add<Tag: Owned>(edit self, parts: [Part<Tag>], edit segments: List<Segment>) {
+  claim if is_numbered(old segments) { is_numbered(segments) }
+
   for part in parts {
     number = @placeholders.size + 1
     match part {
