@@ -115,5 +115,8 @@ fn assemble<Tag: Owned>(pieces: [Piece], take slots: List<Slot<Tag>>) -> List<No
     }
   }
 
+  // Only a bug could get here with content left over, and it mustn't be dropped silently.
+  if not outer.is_empty() { panic("every pair is closed") }
+  if unused.any(slot => slot is :single(_)) { panic("every single is placed") }
   nodes
 }
