@@ -16,3 +16,16 @@
 5. A bad rewrite costs me that one segment. All the others still apply, even its own footnotes.
 6. I'm told of every segment that was left in its original wording, and why.
 7. Words stay words: text that looks like a placeholder never turns into markup.
+
+## Other rules
+- A stretch with no words of its own, only whitespace and markup, isn't a segment.
+- A segment's whitespace is the document's, with nothing trimmed or collapsed.
+- Ids count from 0, and each segment's placeholders count from 1. `{01}` is read as `{1}`.
+- The root holds passages whatever its role is, unless it's protected.
+- A block inside inline markup doesn't end the passage. It's a single placeholder there.
+- An inline element with no children is a required single placeholder, even if its role is optional.
+- Everything inside a protected element is protected, whatever its own role is.
+- A pair may come back with no words in it, and gives an empty element.
+- Several rewrites of one segment count as one if their texts are equal. Otherwise none is applied.
+- In a changed passage, neighboring text nodes are joined and empty ones are dropped.
+- A rewrite with several faults is reported for one of them.
