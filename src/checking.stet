@@ -151,8 +151,8 @@ fn check_nesting(marks: [Mark]) fails Problem {
   var unclosed = List<Int>()
   spec var starts = List<Int>()  // Where each of the unclosed pairs opened.
   for at, mark in marks {
-    invariant opens_first(marks[..at])
-    invariant crosses_nothing(marks[..at])
+    // No fault has been passed over, and `unclosed` has exactly the pairs that are still open.
+    invariant opens_first(marks[..at]) and crosses_nothing(marks[..at])
     invariant starts.size == unclosed.size
     invariant every j in 0..starts.size {
       every i in 0..j { starts[i] < starts[j] }

@@ -57,7 +57,6 @@ pub fn outcomes(segments: [Segment], rewrites: [Rewrite]) -> List<Outcome> {
 
   var returned = List.filled(segments.size, List<Text>())
   for at, rewrite in rewrites {
-    invariant returned.size == segments.size
     invariant every id, segment in segments {
       returned[id] == texts_for(id, segment, rewrites[..at])
     }
