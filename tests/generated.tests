@@ -201,7 +201,12 @@ fn Model.element(edit self, element: Element<Tag>) -> Element<Tag> {
   Element { tag: element.tag, children }
 }
 
+// Some faults, such as a lost pair, are in few documents, so each run tries many.
 test "segments, rejections and the rebuilt tree agree with the model" (seed: Int) {
+  for offset in 0..50 { compare_with_model(seed +% offset) }
+}
+
+fn compare_with_model(seed: Int) {
   var model = Model { rng: random.new(seed) }
   document = random_document(edit model.rng)
   expected = model.element(document)
