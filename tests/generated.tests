@@ -1,6 +1,6 @@
 // Tries the package's rules on random documents, and compares it with a plain model.
 
-import passages { Element, Node, Rewrite, Role, Segment }
+import passages { Anchor, Element, Mark, Node, Placeholder, Problem, Rewrite, Role, Segment }
 import random { Rng }
 
 // Each element has its own serial number, so a mix-up between two of a kind is noticed.
@@ -34,11 +34,19 @@ fn random_nodes(edit rng: Rng, edit serial: Int, depth: Int) -> List<Node<Tag>> 
   nodes
 }
 
-// The model works out the segments, makes up a rewrite for each, and says what should come of it.
-type Model { rng: Rng, rewrites: List<Rewrite> = [], rejected: List<Int> = [] }
+// The model works out the segments, makes up rewrites for them, and says what should come of it.
+type Model {
+  rng: Rng,
+  segments: List<Segment> = [],
+  rewrites: List<Rewrite> = [],
+  kept: Map<Int, Verdict> = Map(),
+}
 
-// The nodes are those of the original document.
-type Token = words(Text) | start(Element<Tag>) | end(Element<Tag>) | whole(Element<Tag>)
+// Why a segment is kept. A rejection has all of the rewrite's problems, and any may be reported.
+type Verdict = not_returned | conflicting | rejected(List<Problem>)
+
+// The elements are those of the original document.
+type Token = words(Text) | start(Element<Tag>) | end(Element<Tag>) | whole(Element<Tag>) | damaged
 
 fn is_pair(element: Element<Tag>) -> Bool {
   element.tag.role is :inline | :optional_inline and element.children.size > 0
@@ -61,21 +69,44 @@ fn tokens_of(nodes: [Node<Tag>]) -> List<Token> {
   tokens
 }
 
+fn placeholders_of(original: [Token]) -> List<Placeholder> {
+  original.filter_map(token => match token {
+    :start(element) => if element.tag.role == :inline { Placeholder.pair } else { :optional_pair }
+    :whole(_) => Placeholder.single
+    else => none
+  })
+}
+
 // An element that isn't in `original` gets a number that isn't either.
-fn written(tokens: [Token], original: [Token]) -> Text {
-  var numbers = Map<Int, Int>(), text = ""
+fn number_of(element: Element<Tag>, original: [Token]) -> Int {
+  var serials = List<Int>()
   for token in original {
-    if token is :start(element) | :whole(element) { numbers[element.tag.serial] = numbers.size + 1 }
+    if token is :start(other) | :whole(other) { serials.push(other.tag.serial) }
   }
 
+  (serials.find(element.tag.serial) else serials.size) + 1
+}
+
+fn marks_of(tokens: [Token], original: [Token]) -> List<Mark> {
+  tokens.filter_map(token => match token {
+    :start(element) => Mark.open(number_of(element, original))
+    :end(element) => Mark.close(number_of(element, original))
+    :whole(element) => Mark.single(number_of(element, original))
+    :words(_) | :damaged => none
+  })
+}
+
+fn written(tokens: [Token], original: [Token]) -> Text {
+  var text = ""
   for token in tokens {
     match token {
       :words(words) => for c in words.chars {
         text.add("{c}".repeat(if c is '{' | '}' { 2 } else { 1 }))
       }
-      :start(element) => text.add("\{{numbers.get(element.tag.serial) else numbers.size + 1}}")
-      :end(element) => text.add("\{/{numbers.get(element.tag.serial) else numbers.size + 1}}")
-      :whole(element) => text.add("\{{numbers.get(element.tag.serial) else numbers.size + 1}/}")
+      :start(element) => text.add("\{{number_of(element, original)}}")
+      :end(element) => text.add("\{/{number_of(element, original)}}")
+      :whole(element) => text.add("\{{number_of(element, original)}/}")
+      :damaged => text.add(`{ 1}`)
     }
   }
 
@@ -88,7 +119,7 @@ fn Model.edited(edit self, original: [Token]) -> List<Token> {
     if tokens.is_empty() { break }
     at = @rng.below(tokens.size)
     token = copy tokens[at]
-    match @rng.below(12) {
+    match @rng.below(13) {
       0 => _ = tokens.remove(at)
       1 => tokens.push(token)
       2 => if token is :start(element) { tokens[at] = :whole(element) }
@@ -97,6 +128,7 @@ fn Model.edited(edit self, original: [Token]) -> List<Token> {
         tokens.retain(other => other != token and other != :end(element))
       }
       6 | 7 => tokens.insert(at, :words(random_words(edit @rng)))
+      8 => tokens.insert(at, :damaged)
       else => tokens.swap(at, @rng.below(tokens.size))
     }
   }
@@ -128,6 +160,41 @@ fn is_sound(tokens: [Token], original: [Token]) -> Bool {
   marks.is_empty()
 }
 
+fn problems_of(tokens: [Token], original: [Token]) -> List<Problem> {
+  if tokens.find(:damaged) is some(at) {
+    return [:stray_brace(written(tokens[..at], original).size)]
+  }
+
+  marks = marks_of(tokens, original)
+  offered = marks_of(original, original)
+  var problems = List<Problem>()
+  for at, mark in marks {
+    if not offered.has(mark) { problems.push(:invented(mark)) }
+    if marks[..at].has(mark) { problems.push(:repeated(mark)) }
+    :close(outer) = mark else continue
+    start = marks.find(:open(outer)) else continue
+    if start > at {
+      problems.push(:backwards(outer))
+      continue
+    }
+
+    for between in marks[start..at] {
+      if between is :open(inner) and marks[at + 1..].has(:close(inner)) {
+        problems.push(:crossed(outer, inner))
+      }
+    }
+  }
+
+  for mark in offered {
+    is_left_out = mark is :open(n) | :close(n)
+      and placeholders_of(original)[n - 1] == :optional_pair
+      and not (marks.has(:open(n)) or marks.has(:close(n)))
+    if not marks.has(mark) and not is_left_out { problems.push(:lost(mark)) }
+  }
+
+  problems
+}
+
 // `inner` has the new version of each element that's a single placeholder, by its serial number.
 fn nodes_from(tokens: [Token], inner: Map<Int, Element<Tag>>) -> List<Node<Tag>> {
   var nodes = List<Node<Tag>>(), at = 0
@@ -141,6 +208,7 @@ fn nodes_from(tokens: [Token], inner: Map<Int, Element<Tag>>) -> List<Node<Tag>>
         at = end
       }
       :end(_) => panic("unopened")
+      :damaged => panic("damaged")
     }
 
     at += 1
@@ -162,63 +230,115 @@ fn joined(tokens: [Token]) -> List<Token> {
   result
 }
 
-fn Model.run(edit self, nodes: [Node<Tag>]) -> List<Node<Tag>> {
-  original = tokens_of(nodes)
-  var tokens = copy original
-  if original.any(token => token is :words(words) and words.trim() != "") {
-    id = @rewrites.size
-    edited = @edited(original)
-    rewrite = Rewrite { id, source: written(original, original), text: written(edited, original) }
-    if not is_sound(edited, original) {
-      @rejected.push(id)
-    } else if rewrite.text != rewrite.source {
-      tokens = joined(edited)
-    }
+// Returns no rewrite of a segment, or one, or two, and gives the tokens that it should end up with.
+fn Model.rewrite(edit self, segment: Segment, original: [Token]) -> List<Token> {
+  if @rng.below(8) == 0 {
+    @kept[segment.id] = :not_returned
+    return original
+  }
 
-    @rewrites.push(rewrite)
+  edited = @edited(original)
+  rewrite = Rewrite { id: segment.id, source: segment.text, text: written(edited, original) }
+  @rewrites.push(rewrite)
+  if @rng.below(4) == 0 {
+    text = if @rng.below(2) == 0 { rewrite.text } else { written(@edited(original), original) }
+    @rewrites.push(Rewrite { ..rewrite, text })
+    if text != rewrite.text {
+      @kept[segment.id] = :conflicting
+      return original
+    }
+  }
+
+  if not is_sound(edited, original) {
+    @kept[segment.id] = :rejected(problems_of(edited, original))
+    return original
+  }
+
+  if rewrite.text == segment.text { original } else { joined(edited) }
+}
+
+fn Model.run(edit self, nodes: [Node<Tag>], anchor: Anchor?) -> List<Node<Tag>> {
+  original = tokens_of(nodes)
+  is_passage = original.any(token => token is :words(words) and words.trim() != "")
+  id = @segments.size
+  var tokens = copy original
+  if is_passage {
+    text = written(original, original)
+    segment = Segment { id, text, placeholders: placeholders_of(original), anchor }
+    @segments.push(segment)
+    tokens = @rewrite(segment, original)
   }
 
   var inner = Map<Int, Element<Tag>>()
   for token in original {
-    if token is :whole(element) { inner[element.tag.serial] = @element(element) }
+    :whole(element) = token else continue
+    here = Anchor { segment_id: id, placeholder: number_of(element, original) }
+    inner[element.tag.serial] = @element(element, if is_passage { here } else { anchor })
   }
 
   nodes_from(tokens, inner)
 }
 
-fn Model.element(edit self, element: Element<Tag>) -> Element<Tag> {
+fn Model.element(edit self, element: Element<Tag>, anchor: Anchor?) -> Element<Tag> {
   if is_protected(element.tag) { return element }
   var children = List<Node<Tag>>(), start = 0
   for at, child in element.children {
     if child is :element(block) and block.tag.role is :block | :protected_block {
-      children.append(@run(element.children[start..at]))
-      children.push(:element(@element(block)))
+      children.append(@run(element.children[start..at], anchor))
+      children.push(:element(@element(block, anchor)))
       start = at + 1
     }
   }
 
-  children.append(@run(element.children[start..]))
+  children.append(@run(element.children[start..], anchor))
   Element { tag: element.tag, children }
 }
 
+// Rewrites that would be accepted, but were made before an edit reworded or moved their passages.
+fn Model.stale_rewrites(edit self) -> List<Rewrite> {
+  var stale = List<Rewrite>()
+  for segment in copy @segments {
+    rewrite = Rewrite { id: segment.id, source: segment.text, text: "{segment.text} stale" }
+    other_id = @rng.below(@segments.size + 2) - 1
+    match @rng.below(4) {
+      0 => stale.push(Rewrite { ..rewrite, source: "{segment.text} " })
+      1 if @segments.get(other_id)?.text != segment.text => {
+        stale.push(Rewrite { ..rewrite, id: other_id })
+      }
+      else => {}
+    }
+  }
+
+  stale
+}
+
 // Some faults, such as a lost pair, are in few documents, so each run tries many.
-test "segments, rejections and the rebuilt tree agree with the model" (seed: Int) {
+test "segments, reports and the rebuilt tree agree with the model" (seed: Int) {
   for offset in 0..50 { compare_with_model(seed +% offset) }
 }
 
 fn compare_with_model(seed: Int) {
   var model = Model { rng: random.new(seed) }
   document = random_document(edit model.rng)
-  expected = model.element(document)
+  expected = model.element(document, none)
 
   extraction = passages.extract(document, role_of)
-  expect extraction.segments.map(segment => segment.text) == model.rewrites.map(sent => sent.source)
+  expect extraction.segments == model.segments
 
-  model.rng.shuffle(edit model.rewrites)
-  result = extraction.rebuild(model.rewrites)
+  stale = model.stale_rewrites()
+  var returned = model.rewrites + stale
+  model.rng.shuffle(edit returned)
+  result = extraction.rebuild(returned)
   expect result.document == expected
-  expect result.kept.map(kept => kept.id) == model.rejected
-  expect result.unmatched == []
+  expect result.unmatched == returned.filter(rewrite => stale.has(rewrite))
+  expect result.kept.map(kept => kept.id) == model.kept.keys()
+  for kept in result.kept {
+    match model.kept[kept.id] {
+      :not_returned => expect kept.reason == :not_returned
+      :conflicting => expect kept.reason == :conflicting
+      :rejected(problems) => expect kept.reason is :rejected(problem) and problems.has(problem)
+    }
+  }
 }
 
 test "returning every segment unchanged rebuilds an equal tree" (seed: Int) {
