@@ -24,6 +24,7 @@ pub type Mark = notation.Mark
 
 // A document's segments, along with a copy of the document to rebuild from.
 pub type Extraction<Tag: Owned> { root: Part<Tag>, pub readonly segments: List<Segment> }
+  claim segments.is_numbered(@segments)
 
 pub data Rebuilt<Tag: Owned> {
   document: Element<Tag>,
@@ -48,7 +49,6 @@ pub fn extract<Tag: Owned + Copy>(
   document: Element<Tag>,
   role_of: pure fn(Tag) -> Role,
 ) -> Extraction<Tag> {
-  claim segments.is_numbered(result.segments)
   claim identical(outline.original(result.root), :element(document))
 
   root = outline.outline(document, role_of)
@@ -68,7 +68,21 @@ pub fn Extraction.rebuild<Tag: Owned + Copy>(self, returned: [Rewrite]) -> Rebui
     @segments.get(kept.id) is some(segment) and not rewrites.is_usable(kept.id, segment, returned)
   }
 
-  claim result.unmatched == returned.filter(rewrite => not rewrite.is_for(@segments))
+  // Each is reported once, in order, with a reason that's true of its rewrites.
+  claim every i in 1..result.kept.size { result.kept[i - 1].id < result.kept[i].id }
+  claim every kept in result.kept {
+    @segments.get(kept.id) is some(segment)
+      and rewrites.is_due(
+        :kept(kept.reason),
+        segment,
+        rewrites.texts_for(kept.id, segment, returned),
+      )
+  }
+
+  claim result.unmatched == returned.filter(rewrite => {
+    not @segments.any(segment => segment.id == rewrite.id and segment.text == rewrite.source)
+  })
+
   claim if every rewrite in returned { rewrite.text == rewrite.source } {
     identical(Node<Tag>.element(result.document), outline.original(@root))
   }

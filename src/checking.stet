@@ -86,10 +86,37 @@ pub spec fn crosses_nothing(marks: [Mark]) -> Bool {
   }
 }
 
+pub spec fn has_problem(text: Str, placeholders: [Placeholder], problem: Problem) -> Bool {
+  pieces = notation.read(text) catch stray { return problem == :stray_brace(stray.offset) }
+  is_true_of(problem, marks_in(pieces), placeholders)
+}
+
+pub spec fn is_true_of(problem: Problem, marks: [Mark], placeholders: [Placeholder]) -> Bool {
+  match problem {
+    :stray_brace(_) => false
+    :invented(mark) => marks.has(mark) and not invents_nothing([mark], placeholders)
+    :repeated(mark) => marks.count_of(mark) > 1
+    :lost(mark) => not marks.has(mark) and invents_nothing([mark], placeholders) and match mark {
+      :single(_) => true
+      :open(n) => placeholders[n - 1] == :pair or marks.has(:close(n))
+      :close(n) => placeholders[n - 1] == :pair or marks.has(:open(n))
+    }
+    :backwards(n) => comes_before(marks, :close(n), :open(n))
+    :crossed(outer, inner) => comes_before(marks, :open(outer), :open(inner))
+      and comes_before(marks, :open(inner), :close(outer))
+      and comes_before(marks, :close(outer), :close(inner))
+  }
+}
+
+pub spec fn comes_before(marks: [Mark], first: Mark, second: Mark) -> Bool {
+  marks.find(first) is some(i) and marks.find(second) is some(j) and i < j
+}
+
 // Reads a rewrite, and fails unless it's safe to put in the document.
 pub fn checked_pieces(text: Str, placeholders: [Placeholder]) -> List<Piece> fails Problem {
   claim succeeds == is_sound(text, placeholders)
   claim if succeeds { notation.read(text) returns pieces and result == pieces }
+  claim if fails problem { has_problem(text, placeholders, problem) }
 
   pieces = notation.read(text) catch stray { fail :stray_brace(stray.offset) }
   check(marks_in(pieces), placeholders)
@@ -102,6 +129,7 @@ pub fn marks_in(pieces: [Piece]) -> List<Mark> {
 
 fn check(marks: [Mark], placeholders: [Placeholder]) fails Problem {
   claim succeeds == is_acceptable(marks, placeholders)
+  claim if fails problem { is_true_of(problem, marks, placeholders) }
 
   // Nesting comes last, so that a pair with a missing end isn't reported as crossing another.
   used = used_marks(marks, placeholders)
@@ -118,6 +146,7 @@ fn is_offered(mark: Mark, placeholders: [Placeholder]) -> Bool {
 
 fn used_marks(marks: [Mark], placeholders: [Placeholder]) -> Set<Mark> fails Problem {
   claim succeeds == (invents_nothing(marks, placeholders) and repeats_nothing(marks))
+  claim if fails problem { is_true_of(problem, marks, placeholders) }
   claim if succeeds {
     every mark: Mark { result.has(mark) == marks.has(mark) }
   }
@@ -144,9 +173,19 @@ fn check_losses(used: Set<Mark>, placeholders: [Placeholder]) fails Problem {
   }
 }
 
+spec fn has_both_ends(marks: [Mark]) -> Bool {
+  every mark in marks {
+    if mark is :open(n) | :close(n) { marks.has(:open(n)) and marks.has(:close(n)) }
+  }
+}
+
 fn check_nesting(marks: [Mark]) fails Problem {
   proved require repeats_nothing(marks)
+  proved require has_both_ends(marks)
   claim succeeds == (opens_first(marks) and crosses_nothing(marks))
+  claim if fails problem {
+    problem is :backwards(_) | :crossed(_, _) and is_true_of(problem, marks, [])
+  }
 
   var unclosed = List<Int>()
   spec var starts = List<Int>()  // Where each of the unclosed pairs opened.

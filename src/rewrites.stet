@@ -40,7 +40,9 @@ pub spec fn is_due(outcome: Outcome, segment: Segment, texts: [Text]) -> Bool {
     :kept(:not_returned) => texts.size == 0
     :kept(:conflicting) => texts.size > 0 and not is_agreed
     :unchanged => is_agreed and not is_new
-    :kept(:rejected(_)) => is_new and not checking.is_sound(texts[0], segment.placeholders)
+    :kept(:rejected(problem)) => is_new
+      and not checking.is_sound(texts[0], segment.placeholders)
+      and checking.has_problem(texts[0], segment.placeholders, problem)
     :changed(pieces) => is_new
       and checking.is_sound(texts[0], segment.placeholders)
       and notation.read(texts[0]) returns read
