@@ -1,6 +1,7 @@
 // Decides whether the marks in a rewrite can stand for the markup of its segment.
 
 import json { Json }
+import ./grammar { Symbol, has_stray, marks_among, meaning, symbols_in }
 import ./notation { Mark, Piece }
 
 // What a number in a segment stands for. Only an optional pair may be left out of a rewrite.
@@ -30,7 +31,8 @@ pub Problem is Shown {
 }
 
 pub spec fn is_sound(text: Str, placeholders: [Placeholder]) -> Bool {
-  notation.read(text) returns pieces and is_acceptable(marks_in(pieces), placeholders)
+  symbols = meaning(text.bytes)
+  not has_stray(symbols) and is_acceptable(marks_among(symbols), placeholders)
 }
 
 // Placeholder number n is at index n - 1, here and below.
@@ -87,8 +89,11 @@ pub spec fn crosses_nothing(marks: [Mark]) -> Bool {
 }
 
 pub spec fn has_problem(text: Str, placeholders: [Placeholder], problem: Problem) -> Bool {
-  pieces = notation.read(text) catch stray { return problem == :stray_brace(stray.offset) }
-  is_true_of(problem, marks_in(pieces), placeholders)
+  symbols = meaning(text.bytes)
+  match problem {
+    :stray_brace(offset) => symbols.last() == Symbol.stray(text.size - offset)
+    else => is_true_of(problem, marks_among(symbols), placeholders)
+  }
 }
 
 pub spec fn is_true_of(problem: Problem, marks: [Mark], placeholders: [Placeholder]) -> Bool {
@@ -115,7 +120,7 @@ pub spec fn comes_before(marks: [Mark], first: Mark, second: Mark) -> Bool {
 // Reads a rewrite, and fails unless it's safe to put in the document.
 pub fn checked_pieces(text: Str, placeholders: [Placeholder]) -> List<Piece> fails Problem {
   claim succeeds == is_sound(text, placeholders)
-  claim if succeeds { notation.read(text) returns pieces and result == pieces }
+  claim if succeeds { symbols_in(result) == meaning(text.bytes) }
   claim if fails problem { has_problem(text, placeholders, problem) }
 
   pieces = notation.read(text) catch stray { fail :stray_brace(stray.offset) }
@@ -123,7 +128,9 @@ pub fn checked_pieces(text: Str, placeholders: [Placeholder]) -> List<Piece> fai
   pieces
 }
 
-pub fn marks_in(pieces: [Piece]) -> List<Mark> {
+fn marks_in(pieces: [Piece]) -> List<Mark> {
+  claim result == marks_among(symbols_in(pieces))
+
   pieces.filter_map(piece => if piece is :mark(mark) { mark } else { none })
 }
 

@@ -2,6 +2,7 @@
 // placeholder, and a brace that belongs to the words is doubled.
 
 import scan
+import ./grammar { Symbol, as_words, has_stray, leading_mark, meaning, symbols_in }
 
 // One occurrence of a placeholder's number in a segment.
 pub type Mark = open(Int) | close(Int) | single(Int)
@@ -41,8 +42,17 @@ pub fn write(pieces: [Piece]) -> Text {
 // A stray brace is refused, and not taken as a word, because it's most likely what's left of a
 // damaged mark such as `{ 1}`, which would otherwise be printed in the document.
 pub fn read(text: Str) -> List<Piece> fails StrayBrace {
+  claim if succeeds { symbols_in(result) == meaning(text.bytes) }
+  claim fails == has_stray(meaning(text.bytes))
+  claim if fails stray {
+    meaning(text.bytes).last() == Symbol.stray(text.size - stray.offset)
+  }
+
   var input = scan.new(text), pieces = List<Piece>()
   loop {
+    invariant input.text == text
+    invariant symbols_in(pieces) + meaning(input.rest.bytes) == meaning(text.bytes)
+    invariant not has_stray(symbols_in(pieces))
     decreases input.remaining()
 
     words = read_words(edit input)
@@ -58,11 +68,19 @@ pub fn read(text: Str) -> List<Piece> fails StrayBrace {
 // Reads up to the next brace that isn't doubled.
 fn read_words(edit input: scan.Scanner) -> Text {
   claim input.remaining() <= (old input).remaining()
+  claim input.text == old input.text
+  claim as_words(result.bytes) + meaning(input.rest.bytes) == meaning((old input).rest.bytes)
+  claim if input.rest.bytes.first() is some(first) {
+    first is '{' | '}' and input.rest.bytes.get(1) != first
+  }
 
   var words = ""
   loop {
+    invariant input.text == old input.text
+    invariant as_words(words.bytes) + meaning(input.rest.bytes) == meaning((old input).rest.bytes)
     decreases input.remaining()
 
+    proof grammar.plain_bytes_are_words(input.rest.bytes, input.rest.bytes.find_in_or_end(braces))
     words.add(input.eat_until_one_of(braces))
     if input.eat(`{{`) {
       words.push('{')
@@ -76,6 +94,11 @@ fn read_words(edit input: scan.Scanner) -> Text {
 
 fn read_mark(edit input: scan.Scanner) -> Mark? {
   claim if result is not none { input.remaining() < (old input).remaining() }
+  claim input.text == old input.text
+  claim match leading_mark((old input).rest.bytes) {
+    some(found) => result == found.mark and input.rest.bytes == (old input).rest.bytes[found.size..]
+    none => result is none
+  }
 
   if not input.eat(`{`) { return none }
   is_close = input.eat("/")

@@ -1,6 +1,7 @@
 // Decides what becomes of each segment, given the rewrites that came back.
 
 import ./checking { Problem }
+import ./grammar
 import ./notation { Piece }
 import ./segments { Rewrite, Segment }
 
@@ -45,8 +46,7 @@ pub spec fn is_due(outcome: Outcome, segment: Segment, texts: [Text]) -> Bool {
       and checking.has_problem(texts[0], segment.placeholders, problem)
     :changed(pieces) => is_new
       and checking.is_sound(texts[0], segment.placeholders)
-      and notation.read(texts[0]) returns read
-      and pieces == read
+      and grammar.symbols_in(pieces) == grammar.meaning(texts[0].bytes)
   }
 }
 
