@@ -1,6 +1,8 @@
 // What a segment's text means, a byte at a time. This is only for claims, and shares no code with
 // the reader and the writer in notation.stet.
 
+part proofs/grammar
+
 import ./notation { Mark, Piece }
 
 // A stray brace ends the text's meaning, and says how many bytes were left.
@@ -51,11 +53,41 @@ pub spec fn marks_among(symbols: [Symbol]) -> [Mark] {
 
 pub spec fn has_stray(symbols: [Symbol]) -> Bool { symbols.any(symbol => symbol is :stray(_)) }
 
-pub proof fn plain_bytes_are_words(text: [u8], end: Int) {
-  require 0 <= end <= text.size
-  require every i in 0..end { text[i] != '{' and text[i] != '}' }
-  decreases end
-  claim meaning(text) == as_words(text[..end]) + meaning(text[end..])
+pub spec fn spelled(symbols: [Symbol]) -> [u8] { symbols.flat_map(symbol => spelling(symbol)) }
 
-  if end > 0 { plain_bytes_are_words(text[1..], end - 1) }
+pub spec fn spelling(symbol: Symbol) -> [u8] {
+  match symbol {
+    :byte(byte) => if byte is '{' | '}' { [byte, byte] } else { [byte] }
+    :mark(:open(number)) => ['{'] + signed_decimal(number) + ['}']
+    :mark(:close(number)) => ['{', '/'] + signed_decimal(number) + ['}']
+    :mark(:single(number)) => ['{'] + signed_decimal(number) + ['/', '}']
+    :stray(_) => []
+  }
+}
+
+pub spec fn number_of(mark: Mark) -> Int {
+  match mark {
+    :open(number) | :close(number) | :single(number) => number
+  }
+}
+
+pub spec fn is_writable(symbol: Symbol) -> Bool {
+  match symbol {
+    :byte(_) => true
+    :mark(mark) => number_of(mark) >= 0
+    :stray(_) => false
+  }
+}
+
+// Whatever the words are, and whichever marks are beside them, they read back as the same words.
+pub proof fn words_stay_words(symbols: [Symbol]) {
+  require every symbol in symbols { is_writable(symbol) }
+  decreases symbols.size
+  claim meaning(spelled(symbols)) == symbols
+
+  if symbols.size > 0 {
+    words_stay_words(symbols[1..])
+    prove spelled(symbols) == spelling(symbols[0]) + spelled(symbols[1..])
+    symbol_reads_back(symbols[0], spelled(symbols[1..]))
+  }
 }

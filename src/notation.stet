@@ -26,15 +26,26 @@ pub Mark is Shown {
 }
 
 pub fn write(pieces: [Piece]) -> Text {
+  claim result.bytes == grammar.spelled(symbols_in(pieces))
+
   var text = ""
-  for piece in pieces {
+  for at, piece in pieces {
+    invariant text.bytes == grammar.spelled(symbols_in(pieces[..at]))
+
     match piece {
-      :words(words) => text.add(words.replace(`{`, `{{`).replace(`}`, `}}`))
+      :words(words) => text.add(escaped(words))
       :mark(mark) => text.add("{mark}")
     }
   }
 
   text
+}
+
+fn escaped(words: Str) -> Text {
+  claim result.bytes == grammar.spelled(as_words(words.bytes))
+
+  proof grammar.replacing_doubles_braces(words.bytes)
+  words.replace(`{`, `{{`).replace(`}`, `}}`)
 }
 
 // Splits a text into marks and the words between them, which are never empty.

@@ -1,0 +1,66 @@
+// Lemmas for the claims about reading and writing the notation.
+
+part of grammar
+
+proof fn symbol_reads_back(symbol: Symbol, rest: [u8]) {
+  require is_writable(symbol)
+  claim meaning(spelling(symbol) + rest) == [symbol] + meaning(rest)
+
+  text = spelling(symbol) + rest
+  if symbol is :mark(mark) {
+    number = number_of(mark)
+    number_reads_back(number, 0)
+    number_reads_back_at(text, if mark is :close(_) { 2 } else { 1 }, number)
+    prove leading_mark(text) is some(found)
+      and found.mark == mark
+      and found.size == spelling(symbol).size
+  }
+}
+
+spec fn doubled(bytes: [u8], brace: u8) -> [u8] {
+  bytes.flat_map(byte => if byte == brace { [byte, byte] } else { [byte] })
+}
+
+proof fn replacing_doubles(bytes: [u8], brace: u8) {
+  decreases bytes.size
+  claim bytes.replace([brace], [brace, brace]) == doubled(bytes, brace)
+
+  if bytes.find_bytes([brace]) is some(at) {
+    replacing_doubles(bytes[at + 1..], brace)
+    prove not bytes[..at].has(brace)
+    prove doubled(bytes[..at], brace) == bytes[..at]
+    prove bytes == bytes[..at] + [brace] + bytes[at + 1..]
+  } else {
+    prove not bytes.has(brace)
+  }
+}
+
+pub proof fn replacing_doubles_braces(bytes: [u8]) {
+  claim bytes.replace(['{'], ['{', '{']).replace(['}'], ['}', '}']) == spelled(as_words(bytes))
+
+  replacing_doubles(bytes, '{')
+  replacing_doubles(doubled(bytes, '{'), '}')
+  doubling_spells(bytes)
+}
+
+proof fn doubling_spells(bytes: [u8]) {
+  decreases bytes.size
+  claim doubled(doubled(bytes, '{'), '}') == spelled(as_words(bytes))
+
+  if bytes.last() is some(last) {
+    before = bytes[..bytes.size - 1]
+    doubling_spells(before)
+    prove doubled(bytes, '{') == doubled(before, '{') + doubled([last], '{')
+    prove as_words(bytes) == as_words(before) + [Symbol.byte(last)]
+    prove doubled(doubled([last], '{'), '}') == spelling(:byte(last))
+  }
+}
+
+pub proof fn plain_bytes_are_words(text: [u8], end: Int) {
+  require 0 <= end <= text.size
+  require every i in 0..end { text[i] != '{' and text[i] != '}' }
+  decreases end
+  claim meaning(text) == as_words(text[..end]) + meaning(text[end..])
+
+  if end > 0 { plain_bytes_are_words(text[1..], end - 1) }
+}
