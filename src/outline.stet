@@ -2,6 +2,7 @@
 // they can't disagree on what's protected or where a passage ends.
 
 import ./tree { Element, Node, Role }
+import ./views
 
 pub type Part<Tag: Owned> =
   | text(Text)
@@ -37,6 +38,7 @@ pub spec fn original<Tag: Owned + Copy>(part: Part<Tag>) -> Node<Tag> {
 // The root holds the passages whatever its role is, unless it's protected.
 pub fn outline<Tag: Owned + Copy>(root: Element<Tag>, role_of: pure fn(Tag) -> Role) -> Part<Tag> {
   claim identical(original(result), :element(root))
+  claim views.of_part(result) == views.of_document(root, role_of)
 
   match role_of(root.tag) {
     :protected_inline | :protected_block => :sealed(root)
@@ -48,7 +50,10 @@ fn container_of<Tag: Owned + Copy>(
   element: Element<Tag>,
   role_of: pure fn(Tag) -> Role,
 ) -> Container<Tag> {
+  spec siblings = element.children.map(child => views.of_node(child, role_of))
+
   claim identical(original(:container(result)), :element(element))
+  claim result.runs.map(run => views.of_run(run)) == views.stretches(siblings)
 
   var runs = List<Run<Tag>>(), pending = List<Part<Tag>>()
   for at, child in element.children {
@@ -57,6 +62,10 @@ fn container_of<Tag: Owned + Copy>(
         + pending.map(inner => original(inner)),
       element.children[..at],
     )
+    invariant pending.is_empty() == (at == 0 or siblings[at - 1].is_block)
+    invariant views.stretches(siblings[..at])
+      == runs.map(run => views.of_run(run))
+        + if pending.is_empty() { [] } else { [views.stretch(views.of_parts(pending))] }
 
     part = part_of(child, role_of)
     if child is :element(inner) and role_of(inner.tag).ends_passage() {
@@ -73,6 +82,7 @@ fn container_of<Tag: Owned + Copy>(
 
 fn part_of<Tag: Owned + Copy>(node: Node<Tag>, role_of: pure fn(Tag) -> Role) -> Part<Tag> {
   claim identical(original(result), node)
+  claim views.of_part(result) == views.of_node(node, role_of).view
 
   element = match node {
     :text(text) => return :text(text)
@@ -98,12 +108,15 @@ fn part_of<Tag: Owned + Copy>(node: Node<Tag>, role_of: pure fn(Tag) -> Role) ->
 
 fn run_of<Tag: Owned>(take parts: List<Part<Tag>>) -> Run<Tag> {
   claim identical(result.parts, old parts)
+  claim views.of_run(result) == views.stretch(views.of_parts(old parts))
 
   is_passage = has_words(parts)
   Run { parts, is_passage }
 }
 
 fn has_words<Tag: Owned>(parts: [Part<Tag>]) -> Bool {
+  claim result == views.of_parts(parts).any(view => views.has_words(view))
+
   parts.any(part => match part {
     :text(text) => not text.is_blank()
     :span(span) => has_words(span.parts)
