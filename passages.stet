@@ -5,11 +5,13 @@ pub module
 
 import ./src/checking
 import ./src/notation
+import ./src/numbering
 import ./src/outline { Part }
 import ./src/rebuilding
 import ./src/rewrites
 import ./src/segments
 import ./src/tree
+import ./src/views
 
 pub type Node<Tag: Owned> = tree.Node<Tag>
 pub type Element<Tag: Owned> = tree.Element<Tag>
@@ -25,6 +27,7 @@ pub type Mark = notation.Mark
 // A document's segments, along with a copy of the document to rebuild from.
 pub type Extraction<Tag: Owned> { root: Part<Tag>, pub readonly segments: List<Segment> }
   claim segments.is_numbered(@segments)
+  claim segments.contents(@segments) == numbering.contents_in(views.of_part(@root))
 
 pub data Rebuilt<Tag: Owned> {
   document: Element<Tag>,
@@ -50,6 +53,8 @@ pub fn extract<Tag: Owned + Copy>(
   role_of: pure fn(Tag) -> Role,
 ) -> Extraction<Tag> {
   claim identical(outline.original(result.root), :element(document))
+  claim segments.contents(result.segments)
+    == numbering.contents_in(views.of_document(document, role_of))
 
   root = outline.outline(document, role_of)
   found = segments.segments_of(root)

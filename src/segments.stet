@@ -3,8 +3,13 @@
 
 import json { Json }
 import ./checking { Placeholder, Problem }
+import ./grammar
 import ./notation { Piece }
+import ./numbering {
+  Content, contents_in, contents_of, contents_within, placeholders_of, symbols_of,
+}
 import ./outline { Part, Run }
+import ./views { of_part, of_parts, of_run }
 
 // A passage, as it's shown to a translator or an editor.
 pub data Segment {
@@ -45,10 +50,15 @@ pub spec fn is_numbered(segments: [Segment]) -> Bool {
   every id, segment in segments { segment.id == id }
 }
 
+pub spec fn contents(segments: [Segment]) -> [Content] {
+  segments.map(segment => Content { text: segment.text.bytes, placeholders: segment.placeholders })
+}
+
 // Lists the segments in document order, so a sentence comes before its footnotes. Placeholders are
 // numbered in document order too. Rebuilding relies on both.
 pub fn segments_of<Tag: Owned>(root: Part<Tag>) -> List<Segment> {
   claim is_numbered(result)
+  claim contents(result) == contents_in(of_part(root))
 
   var segments = List<Segment>()
   collect(root, none, edit segments)
@@ -57,22 +67,41 @@ pub fn segments_of<Tag: Owned>(root: Part<Tag>) -> List<Segment> {
 
 fn collect<Tag: Owned>(part: Part<Tag>, anchor: Anchor?, edit segments: List<Segment>) {
   claim if is_numbered(old segments) { is_numbered(segments) }
+  claim contents(segments) == contents(old segments) + contents_in(of_part(part))
 
   match part {
     :text(_) | :sealed(_) => {}
-    :span(span) => for inner in span.parts { collect(inner, anchor, edit segments) }
-    :container(container) => for run in container.runs {
+    :span(span) => collect_within(span.parts, anchor, edit segments)
+    :container(container) => for at, run in container.runs {
+      invariant contents(segments)
+        == contents(old segments)
+          + container.runs[..at].map(done => of_run(done)).flat_map(done => contents_of(done))
+
       if run.is_passage {
         collect_passage(run, anchor, edit segments)
       } else {
-        for inner in run.parts { collect(inner, anchor, edit segments) }
+        collect_within(run.parts, anchor, edit segments)
       }
     }
   }
 }
 
+fn collect_within<Tag: Owned>(parts: [Part<Tag>], anchor: Anchor?, edit segments: List<Segment>) {
+  claim if is_numbered(old segments) { is_numbered(segments) }
+  claim contents(segments) == contents(old segments) + contents_within(of_parts(parts))
+
+  for at, part in parts {
+    invariant contents(segments) == contents(old segments) + contents_within(of_parts(parts[..at]))
+
+    collect(part, anchor, edit segments)
+  }
+}
+
 fn collect_passage<Tag: Owned>(run: Run<Tag>, anchor: Anchor?, edit segments: List<Segment>) {
   claim if is_numbered(old segments) { is_numbered(segments) }
+  claim if run.is_passage {
+    contents(segments) == contents(old segments) + contents_of(of_run(run))
+  }
 
   // The segment takes its place now, since drafting it adds those of its footnotes.
   id = segments.size
@@ -88,8 +117,20 @@ type Draft { id: Int, pieces: List<Piece> = [], placeholders: List<Placeholder> 
 
 fn Draft.add<Tag: Owned>(edit self, parts: [Part<Tag>], edit segments: List<Segment>) {
   claim if is_numbered(old segments) { is_numbered(segments) }
+  claim contents(segments) == contents(old segments) + contents_within(of_parts(parts))
+  claim @placeholders == old @placeholders + placeholders_of(of_parts(parts))
+  claim grammar.symbols_in(@pieces)
+    == grammar.symbols_in(old @pieces) + symbols_of(of_parts(parts), old @placeholders.size)
 
-  for part in parts {
+  for at, part in parts {
+    spec done = of_parts(parts[..at])
+
+    invariant contents(segments) == contents(old segments) + contents_within(done)
+    invariant @placeholders == old @placeholders + placeholders_of(done)
+    invariant grammar.symbols_in(@pieces)
+      == grammar.symbols_in(old @pieces) + symbols_of(done, old @placeholders.size)
+
+    prove of_parts(parts[..at + 1]) == done + [of_part(part)]
     number = @placeholders.size + 1
     match part {
       :text(text) => @pieces.push(:words(text))
