@@ -1,8 +1,10 @@
 // Laws about extracting and then rebuilding. This file has no `pub module` line, so the package's
 // users can't import it.
 
-import ./passages { Element, Rebuilt, Role }
+import ./passages { Element, Node, Rebuilt, Role }
 import ./src/rewrites
+import ./src/segments
+import ./src/views
 
 // The package is generic, so its proofs need a tag. This one can have any role.
 pub data Tag { role: Role, attributes: Text }
@@ -22,4 +24,43 @@ pub fn return_unchanged(document: Element<Tag>) -> Rebuilt<Tag> {
   }
 
   extraction.rebuild(returned)
+}
+
+spec fn is_protected(tag: Tag) -> Bool { tag.role is :protected_inline | :protected_block }
+
+// Two nodes that differ only in their attributes, and in what's inside protected elements.
+spec fn look_alike(first: Node<Tag>, second: Node<Tag>) -> Bool {
+  match first {
+    :text(_) => first == second
+    :element(a) => {
+      :element(b) = second else return false
+      if a.tag.role != b.tag.role { return false }
+      if is_protected(a.tag) { return true }
+      a.children.size == b.children.size
+        and every i in 0..a.children.size { look_alike(a.children[i], b.children[i]) }
+    }
+  }
+}
+
+// Whatever is protected, the same segments are sent out. This leaves out their anchors.
+pub proof fn protected_content_is_hidden(a: Element<Tag>, b: Element<Tag>) {
+  require look_alike(:element(a), :element(b))
+  claim segments.contents(passages.extract(a, role_of).segments)
+    == segments.contents(passages.extract(b, role_of).segments)
+
+  if not is_protected(a.tag) { children_have_same_views(a, b) }
+}
+
+proof fn children_have_same_views(a: Element<Tag>, b: Element<Tag>) {
+  require look_alike(:element(a), :element(b)), not is_protected(a.tag)
+  claim a.children.map(child => views.of_node(child, role_of))
+    == b.children.map(child => views.of_node(child, role_of))
+
+  prove every i in 0..a.children.size {
+    views.of_node(a.children[i], role_of) == views.of_node(b.children[i], role_of)
+  } by {
+    if a.children[i] is :element(x) and b.children[i] is :element(y) and not is_protected(x.tag) {
+      children_have_same_views(x, y)
+    }
+  }
 }
