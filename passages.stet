@@ -26,6 +26,7 @@ pub type Mark = notation.Mark
 
 // A document's segments, along with a copy of the document to rebuild from.
 pub type Extraction<Tag: Owned> { root: Part<Tag>, pub readonly segments: List<Segment> }
+  claim @root is :container(_) | :sealed(_)
   claim segments.is_numbered(@segments)
   claim segments.contents(@segments) == numbering.contents_in(views.of_part(@root))
 
@@ -52,6 +53,8 @@ pub fn extract<Tag: Owned + Copy>(
   document: Element<Tag>,
   role_of: pure fn(Tag) -> Role,
 ) -> Extraction<Tag> {
+  claim never panics except ["deep recursion"]
+  claim terminates
   claim identical(outline.original(result.root), :element(document))
   claim segments.contents(result.segments)
     == numbering.contents_in(views.of_document(document, role_of))
@@ -64,6 +67,9 @@ pub fn extract<Tag: Owned + Copy>(
 // Returns the document with every acceptable rewrite applied. The rewrites may be in any order.
 // This can be called again, as for another language.
 pub fn Extraction.rebuild<Tag: Owned + Copy>(self, returned: [Rewrite]) -> Rebuilt<Tag> {
+  claim never panics except ["deep recursion"]
+  claim terminates
+
   // A segment is reported exactly when its own rewrites can't be used, whatever the others are.
   claim every id, segment in @segments {
     rewrites.is_usable(id, segment, returned) or result.kept.any(kept => kept.id == id)

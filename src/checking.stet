@@ -88,6 +88,33 @@ pub spec fn crosses_nothing(marks: [Mark]) -> Bool {
   }
 }
 
+// Read from left to right, each close is for the innermost open pair, and none is left open.
+// Rebuilding relies on this, which follows from being acceptable.
+pub spec fn is_nested(marks: [Mark]) -> Bool {
+  still_open(marks).is_empty() and closes_innermost(marks)
+}
+
+pub spec fn closes_innermost(marks: [Mark]) -> Bool {
+  every at, mark in marks {
+    if mark is :close(number) { still_open(marks[..at]).last() == number }
+  }
+}
+
+pub spec fn still_open(marks: [Mark]) -> [Int] {
+  last = marks.last() else return []
+  before = still_open(marks[..marks.size - 1])
+  match last {
+    :open(number) => before + [number]
+    :close(_) => before[..max(before.size - 1, 0)]
+    :single(_) => before
+  }
+}
+
+pub spec fn is_safe(pieces: [Piece], placeholders: [Placeholder]) -> Bool {
+  marks = marks_among(symbols_in(pieces))
+  placeholders.size <= Size.max_items() and is_acceptable(marks, placeholders) and is_nested(marks)
+}
+
 pub spec fn has_problem(text: Str, placeholders: [Placeholder], problem: Problem) -> Bool {
   symbols = meaning(text.bytes)
   match problem {
@@ -120,7 +147,10 @@ pub spec fn comes_before(marks: [Mark], first: Mark, second: Mark) -> Bool {
 // Reads a rewrite, and fails unless it's safe to put in the document.
 pub fn checked_pieces(text: Str, placeholders: [Placeholder]) -> List<Piece> fails Problem {
   claim succeeds == is_sound(text, placeholders)
-  claim if succeeds { symbols_in(result) == meaning(text.bytes) }
+  claim if succeeds {
+    symbols_in(result) == meaning(text.bytes) and is_safe(result, placeholders)
+  }
+
   claim if fails problem { has_problem(text, placeholders, problem) }
 
   pieces = notation.read(text) catch stray { fail :stray_brace(stray.offset) }
@@ -136,6 +166,7 @@ fn marks_in(pieces: [Piece]) -> List<Mark> {
 
 fn check(marks: [Mark], placeholders: [Placeholder]) fails Problem {
   claim succeeds == is_acceptable(marks, placeholders)
+  claim if succeeds { is_nested(marks) }
   claim if fails problem { is_true_of(problem, marks, placeholders) }
 
   // Nesting comes last, so that a pair with a missing end isn't reported as crossing another.
@@ -190,6 +221,7 @@ fn check_nesting(marks: [Mark]) fails Problem {
   proved require repeats_nothing(marks)
   proved require has_both_ends(marks)
   claim succeeds == (opens_first(marks) and crosses_nothing(marks))
+  claim if succeeds { is_nested(marks) }
   claim if fails problem {
     problem is :backwards(_) | :crossed(_, _) and is_true_of(problem, marks, [])
   }
@@ -199,6 +231,7 @@ fn check_nesting(marks: [Mark]) fails Problem {
   for at, mark in marks {
     // No fault has been passed over, and `unclosed` has exactly the pairs that are still open.
     invariant opens_first(marks[..at]) and crosses_nothing(marks[..at])
+    invariant unclosed == still_open(marks[..at]) and closes_innermost(marks[..at])
     invariant starts.size == unclosed.size
     invariant every j in 0..starts.size {
       every i in 0..j { starts[i] < starts[j] }

@@ -2,10 +2,16 @@
 //
 // This visits passages and placeholders in document order, which is how segments.stet numbers them.
 
-import ./notation { Piece }
+part proofs/rebuilding
+
+import ./checking { Placeholder, still_open }
+import ./grammar { marks_among, symbols_in }
+import ./notation { Mark, Piece }
+import ./numbering { Content, contents_in, contents_of, contents_within, placeholders_of }
 import ./outline { Part, Run, original }
 import ./rewrites { Outcome }
 import ./tree { Element, Node }
+import ./views { of_part, of_parts, of_run }
 
 // What a placeholder stands for.
 type Slot<Tag: Owned> = pair(Tag) | single(Node<Tag>) | used
@@ -14,8 +20,16 @@ pub spec fn changes_nothing(outcomes: [Outcome]) -> Bool {
   every outcome in outcomes { outcome is not :changed(_) }
 }
 
-// There's an outcome for each of the outline's passages.
+// Each of these passages has an outcome, from `first_id` on, and any new wording fits its markup.
+pub spec fn are_covered(passages: [Content], outcomes: [Outcome], first_id: Int) -> Bool {
+  0 <= first_id and first_id + passages.size <= outcomes.size and every i, passage in passages {
+    if outcomes[first_id + i] is :changed(pieces) { checking.is_safe(pieces, passage.placeholders) }
+  }
+}
+
 pub fn rebuild<Tag: Owned + Copy>(root: Part<Tag>, outcomes: [Outcome]) -> Node<Tag> {
+  proved require are_covered(contents_in(of_part(root)), outcomes, 0)
+  claim (result is :text(_)) == (root is :text(_))
   claim if changes_nothing(outcomes) { identical(result, original(root)) }
 
   var next_id = 0
@@ -27,6 +41,9 @@ fn node_of<Tag: Owned + Copy>(
   outcomes: [Outcome],
   edit next_id: Int,
 ) -> Node<Tag> {
+  proved require are_covered(contents_in(of_part(part)), outcomes, next_id)
+  claim next_id == old next_id + contents_in(of_part(part)).size
+  claim (result is :text(_)) == (part is :text(_))
   claim if changes_nothing(outcomes) { identical(result, original(part)) }
 
   match part {
@@ -37,7 +54,13 @@ fn node_of<Tag: Owned + Copy>(
     }
     :container(container) => {
       var children = List<Node<Tag>>()
-      for run in container.runs { children.append(nodes_of_run(run, outcomes, edit next_id)) }
+      for at, run in container.runs {
+        invariant next_id == old next_id + contents_of_runs(container.runs[..at]).size
+
+        proof run_is_covered(container.runs, at, outcomes, old next_id)
+        children.append(nodes_of_run(run, outcomes, edit next_id))
+      }
+
       :element(Element { tag: container.tag, children })
     }
   }
@@ -48,10 +71,18 @@ fn nodes_of<Tag: Owned + Copy>(
   outcomes: [Outcome],
   edit next_id: Int,
 ) -> List<Node<Tag>> {
+  proved require are_covered(contents_within(of_parts(parts)), outcomes, next_id)
+  claim next_id == old next_id + contents_within(of_parts(parts)).size
   claim if changes_nothing(outcomes) { identical(result, parts.map(part => original(part))) }
 
   var nodes = List<Node<Tag>>()
-  for part in parts { nodes.push(node_of(part, outcomes, edit next_id)) }
+  for at, part in parts {
+    invariant next_id == old next_id + contents_within(of_parts(parts[..at])).size
+
+    proof part_is_covered(parts, at, outcomes, old next_id)
+    nodes.push(node_of(part, outcomes, edit next_id))
+  }
+
   nodes
 }
 
@@ -60,14 +91,18 @@ fn nodes_of_run<Tag: Owned + Copy>(
   outcomes: [Outcome],
   edit next_id: Int,
 ) -> List<Node<Tag>> {
+  proved require are_covered(contents_of(of_run(run)), outcomes, next_id)
+  claim next_id == old next_id + contents_of(of_run(run)).size
   claim if changes_nothing(outcomes) { identical(result, run.parts.map(part => original(part))) }
 
+  proof passage_is_covered(run, outcomes, next_id)
   if run.is_passage {
     id = next_id
     next_id += 1
     if outcomes[id] is :changed(pieces) {
       var slots = List<Slot<Tag>>()
       add_slots(run.parts, outcomes, edit next_id, edit slots)
+      proof safe_pieces_fit(pieces, placeholders_of(of_parts(run.parts)), slots)
       return assemble(pieces, slots)
     }
   }
@@ -82,7 +117,15 @@ fn add_slots<Tag: Owned + Copy>(
   edit next_id: Int,
   edit slots: List<Slot<Tag>>,
 ) {
-  for part in parts {
+  proved require are_covered(contents_within(of_parts(parts)), outcomes, next_id)
+  claim next_id == old next_id + contents_within(of_parts(parts)).size
+  claim kinds(slots) == kinds(old slots) + loosened(placeholders_of(of_parts(parts)))
+
+  for at, part in parts {
+    invariant next_id == old next_id + contents_within(of_parts(parts[..at])).size
+    invariant kinds(slots) == kinds(old slots) + loosened(placeholders_of(of_parts(parts[..at])))
+
+    proof part_is_covered(parts, at, outcomes, old next_id)
     match part {
       :text(_) => {}
       :span(span) => {
@@ -94,11 +137,24 @@ fn add_slots<Tag: Owned + Copy>(
   }
 }
 
-// The pieces have been checked against the placeholders that the slots stand for.
 fn assemble<Tag: Owned>(pieces: [Piece], take slots: List<Slot<Tag>>) -> List<Node<Tag>> {
+  spec marks = marks_among(symbols_in(pieces))
+
+  proved require fits(marks, slots)
+  claim never panics
+
   // `outer` holds the nodes that came before each pair that's still open.
   var unused = take slots, nodes = List<Node<Tag>>(), outer = List<List<Node<Tag>>>()
-  for piece in pieces {
+  for at, piece in pieces {
+    spec done = marks_among(symbols_in(pieces[..at]))
+
+    invariant outer.size == still_open(done).size and unused.size == (old slots).size
+    invariant every i, slot in old slots {
+      is_used = done.has(:close(i + 1)) or done.has(:single(i + 1))
+      identical(unused[i], if is_used { :used } else { slot })
+    }
+
+    proof next_piece_fits(pieces, at, old slots)
     match piece {
       :words(words) => nodes.push(:text(words))
       :mark(:open(_)) => outer.push(replace(edit nodes, []))

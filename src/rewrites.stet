@@ -47,6 +47,7 @@ pub spec fn is_due(outcome: Outcome, segment: Segment, texts: [Text]) -> Bool {
     :changed(pieces) => is_new
       and checking.is_sound(texts[0], segment.placeholders)
       and grammar.symbols_in(pieces) == grammar.meaning(texts[0].bytes)
+      and checking.is_safe(pieces, segment.placeholders)
   }
 }
 

@@ -1,0 +1,137 @@
+// Terms and lemmas for the proofs of rebuilding.
+
+part of rebuilding
+
+spec fn contents_of_runs<Tag: Owned>(runs: [Run<Tag>]) -> [Content] {
+  runs.map(run => of_run(run)).flat_map(stretch => contents_of(stretch))
+}
+
+proof fn middle_is_covered(
+  before: [Content],
+  middle: [Content],
+  after: [Content],
+  outcomes: [Outcome],
+  first_id: Int,
+) {
+  require are_covered(before + middle + after, outcomes, first_id)
+  claim are_covered(middle, outcomes, first_id + before.size)
+
+  prove every i, passage in middle { (before + middle + after)[before.size + i] == passage }
+}
+
+proof fn run_is_covered<Tag: Owned>(runs: [Run<Tag>], at: Int, outcomes: [Outcome], first_id: Int) {
+  spec before = contents_of_runs(runs[..at])
+  spec own = contents_of(of_run(runs[at]))
+
+  require 0 <= at < runs.size, are_covered(contents_of_runs(runs), outcomes, first_id)
+
+  claim are_covered(own, outcomes, first_id + before.size)
+  claim contents_of_runs(runs[..at + 1]) == before + own
+
+  prove runs.map(run => of_run(run))
+    == runs[..at].map(run => of_run(run))
+      + [of_run(runs[at])]
+      + runs[at + 1..].map(run => of_run(run))
+  middle_is_covered(before, own, contents_of_runs(runs[at + 1..]), outcomes, first_id)
+}
+
+proof fn part_is_covered<Tag: Owned>(
+  parts: [Part<Tag>],
+  at: Int,
+  outcomes: [Outcome],
+  first_id: Int,
+) {
+  spec before = contents_within(of_parts(parts[..at]))
+  spec own = contents_in(of_part(parts[at]))
+
+  require 0 <= at < parts.size, are_covered(contents_within(of_parts(parts)), outcomes, first_id)
+
+  claim are_covered(own, outcomes, first_id + before.size)
+  claim of_parts(parts[..at + 1]) == of_parts(parts[..at]) + [of_part(parts[at])]
+
+  prove of_parts(parts) == of_parts(parts[..at]) + [of_part(parts[at])] + of_parts(parts[at + 1..])
+  middle_is_covered(before, own, contents_within(of_parts(parts[at + 1..])), outcomes, first_id)
+}
+
+proof fn passage_is_covered<Tag: Owned>(run: Run<Tag>, outcomes: [Outcome], id: Int) {
+  spec inner = contents_within(of_parts(run.parts))
+
+  require are_covered(contents_of(of_run(run)), outcomes, id)
+
+  claim are_covered(inner, outcomes, id + Int(run.is_passage))
+  claim if run.is_passage and outcomes[id] is :changed(pieces) {
+    checking.is_safe(pieces, placeholders_of(of_parts(run.parts)))
+  }
+
+  if run.is_passage {
+    prove contents_of(of_run(run))[0] == numbering.content(of_parts(run.parts))
+    middle_is_covered([numbering.content(of_parts(run.parts))], inner, [], outcomes, id)
+  }
+}
+
+// A slot doesn't say whether its pair is required.
+spec fn kinds<Tag: Owned>(slots: [Slot<Tag>]) -> [Placeholder?] {
+  slots.map(slot => match slot {
+    :pair(_) => some(Placeholder.pair)
+    :single(_) => some(Placeholder.single)
+    :used => none
+  })
+}
+
+spec fn loosened(placeholders: [Placeholder]) -> [Placeholder?] {
+  placeholders.map(kind => some(if kind == :single { Placeholder.single } else { :pair }))
+}
+
+spec fn has_slot<Tag: Owned>(mark: Mark, slots: [Slot<Tag>]) -> Bool {
+  match mark {
+    :open(n) | :close(n) => 1 <= n <= slots.size and slots[n - 1] is :pair(_)
+    :single(n) => 1 <= n <= slots.size and slots[n - 1] is :single(_)
+  }
+}
+
+spec fn fits<Tag: Owned>(marks: [Mark], slots: [Slot<Tag>]) -> Bool {
+  checking.repeats_nothing(marks)
+    and checking.is_nested(marks)
+    and (every mark in marks { has_slot(mark, slots) })
+    and every i, slot in slots {
+      if slot is :single(_) { marks.has(:single(i + 1)) }
+    }
+}
+
+proof fn safe_pieces_fit<Tag: Owned>(
+  pieces: [Piece],
+  placeholders: [Placeholder],
+  slots: [Slot<Tag>],
+) {
+  require checking.is_safe(pieces, placeholders), kinds(slots) == loosened(placeholders)
+  claim fits(marks_among(symbols_in(pieces)), slots)
+
+  prove slots.size == placeholders.size
+  prove every i in 0..slots.size { kinds(slots)[i] == loosened(placeholders)[i] }
+}
+
+proof fn next_piece_fits<Tag: Owned>(pieces: [Piece], at: Int, slots: [Slot<Tag>]) {
+  spec done = marks_among(symbols_in(pieces[..at]))
+  spec next = marks_among(symbols_in(pieces[..at + 1]))
+
+  require 0 <= at < pieces.size, fits(marks_among(symbols_in(pieces)), slots)
+
+  claim if pieces[at] is :words(_) { next == done }
+  claim if pieces[at] is :mark(mark) {
+    next == done + [mark] and has_slot(mark, slots) and not done.has(mark)
+  }
+
+  claim if pieces[at] is :mark(:close(n)) {
+    still_open(done).last() == n and not done.has(:single(n))
+  }
+
+  claim if pieces[at] is :mark(:single(n)) { not done.has(:close(n)) }
+
+  marks = marks_among(symbols_in(pieces))
+  prove symbols_in(pieces) == symbols_in(pieces[..at + 1]) + symbols_in(pieces[at + 1..])
+  prove marks == next + marks_among(symbols_in(pieces[at + 1..]))
+  if pieces[at] is :mark(mark) {
+    prove next == done + [mark]
+    prove marks[done.size] == mark and marks[..done.size] == done
+  }
+}
