@@ -7,6 +7,7 @@ import ./src/checking
 import ./src/notation
 import ./src/numbering
 import ./src/outline { Part }
+import ./src/placing
 import ./src/rebuilding
 import ./src/rewrites
 import ./src/segments
@@ -69,6 +70,12 @@ pub fn extract<Tag: Owned + Copy>(
 pub fn Extraction.rebuild<Tag: Owned + Copy>(self, returned: [Rewrite]) -> Rebuilt<Tag> {
   claim never panics except ["deep recursion"]
   claim terminates
+
+  // Each accepted rewrite replaces its own passage, and nothing else changes.
+  claim identical(
+    placing.tokens(:element(result.document)),
+    placing.expected(@root, rewrites.outcomes(@segments, returned), 0),
+  )
 
   // A segment is reported exactly when its own rewrites can't be used, whatever the others are.
   claim every id, segment in @segments {

@@ -9,6 +9,7 @@ import ./grammar { marks_among, symbols_in }
 import ./notation { Mark, Piece }
 import ./numbering { Content, contents_in, contents_of, contents_within, placeholders_of }
 import ./outline { Part, Run, original }
+import ./placing { Token, contents_of_runs, tokens, tokens_of }
 import ./rewrites { Outcome }
 import ./tree { Element, Node }
 import ./views { of_part, of_parts, of_run }
@@ -30,6 +31,7 @@ pub spec fn are_covered(passages: [Content], outcomes: [Outcome], first_id: Int)
 pub fn rebuild<Tag: Owned + Copy>(root: Part<Tag>, outcomes: [Outcome]) -> Node<Tag> {
   proved require are_covered(contents_in(of_part(root)), outcomes, 0)
   claim (result is :text(_)) == (root is :text(_))
+  claim identical(tokens(result), placing.expected(root, outcomes, 0))
   claim if changes_nothing(outcomes) { identical(result, original(root)) }
 
   var next_id = 0
@@ -44,6 +46,7 @@ fn node_of<Tag: Owned + Copy>(
   proved require are_covered(contents_in(of_part(part)), outcomes, next_id)
   claim next_id == old next_id + contents_in(of_part(part)).size
   claim (result is :text(_)) == (part is :text(_))
+  claim identical(tokens(result), placing.expected(part, outcomes, old next_id))
   claim if changes_nothing(outcomes) { identical(result, original(part)) }
 
   match part {
@@ -56,6 +59,10 @@ fn node_of<Tag: Owned + Copy>(
       var children = List<Node<Tag>>()
       for at, run in container.runs {
         invariant next_id == old next_id + contents_of_runs(container.runs[..at]).size
+        invariant identical(
+          tokens_of(children),
+          placing.expected_runs(container.runs[..at], outcomes, old next_id),
+        )
 
         proof run_is_covered(container.runs, at, outcomes, old next_id)
         children.append(nodes_of_run(run, outcomes, edit next_id))
@@ -73,11 +80,16 @@ fn nodes_of<Tag: Owned + Copy>(
 ) -> List<Node<Tag>> {
   proved require are_covered(contents_within(of_parts(parts)), outcomes, next_id)
   claim next_id == old next_id + contents_within(of_parts(parts)).size
+  claim identical(tokens_of(result), placing.expected_parts(parts, outcomes, old next_id))
   claim if changes_nothing(outcomes) { identical(result, parts.map(part => original(part))) }
 
   var nodes = List<Node<Tag>>()
   for at, part in parts {
     invariant next_id == old next_id + contents_within(of_parts(parts[..at])).size
+    invariant identical(
+      tokens_of(nodes),
+      placing.expected_parts(parts[..at], outcomes, old next_id),
+    )
 
     proof part_is_covered(parts, at, outcomes, old next_id)
     nodes.push(node_of(part, outcomes, edit next_id))
@@ -93,6 +105,7 @@ fn nodes_of_run<Tag: Owned + Copy>(
 ) -> List<Node<Tag>> {
   proved require are_covered(contents_of(of_run(run)), outcomes, next_id)
   claim next_id == old next_id + contents_of(of_run(run)).size
+  claim identical(tokens_of(result), placing.expected_run(run, outcomes, old next_id))
   claim if changes_nothing(outcomes) { identical(result, run.parts.map(part => original(part))) }
 
   proof passage_is_covered(run, outcomes, next_id)
@@ -120,10 +133,18 @@ fn add_slots<Tag: Owned + Copy>(
   proved require are_covered(contents_within(of_parts(parts)), outcomes, next_id)
   claim next_id == old next_id + contents_within(of_parts(parts)).size
   claim kinds(slots) == kinds(old slots) + loosened(placeholders_of(of_parts(parts)))
+  claim identical(
+    markup_in(slots),
+    markup_in(old slots) + placing.markup_of(parts, outcomes, old next_id),
+  )
 
   for at, part in parts {
     invariant next_id == old next_id + contents_within(of_parts(parts[..at])).size
     invariant kinds(slots) == kinds(old slots) + loosened(placeholders_of(of_parts(parts[..at])))
+    invariant identical(
+      markup_in(slots),
+      markup_in(old slots) + placing.markup_of(parts[..at], outcomes, old next_id),
+    )
 
     proof part_is_covered(parts, at, outcomes, old next_id)
     match part {
@@ -137,11 +158,12 @@ fn add_slots<Tag: Owned + Copy>(
   }
 }
 
-fn assemble<Tag: Owned>(pieces: [Piece], take slots: List<Slot<Tag>>) -> List<Node<Tag>> {
+fn assemble<Tag: Owned + Copy>(pieces: [Piece], take slots: List<Slot<Tag>>) -> List<Node<Tag>> {
   spec marks = marks_among(symbols_in(pieces))
 
   proved require fits(marks, slots)
   claim never panics
+  claim identical(tokens_of(result), placing.filled(pieces, markup_in(slots)))
 
   // `outer` holds the nodes that came before each pair that's still open.
   var unused = take slots, nodes = List<Node<Tag>>(), outer = List<List<Node<Tag>>>()
@@ -153,6 +175,11 @@ fn assemble<Tag: Owned>(pieces: [Piece], take slots: List<Slot<Tag>>) -> List<No
       is_used = done.has(:close(i + 1)) or done.has(:single(i + 1))
       identical(unused[i], if is_used { :used } else { slot })
     }
+
+    invariant identical(
+      outer_tokens(outer, still_open(done), markup_in(old slots)) + tokens_of(nodes),
+      placing.filled(pieces[..at], markup_in(old slots)),
+    )
 
     proof next_piece_fits(pieces, at, old slots)
     match piece {

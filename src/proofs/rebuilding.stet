@@ -2,10 +2,6 @@
 
 part of rebuilding
 
-spec fn contents_of_runs<Tag: Owned>(runs: [Run<Tag>]) -> [Content] {
-  runs.map(run => of_run(run)).flat_map(stretch => contents_of(stretch))
-}
-
 proof fn middle_is_covered(
   before: [Content],
   middle: [Content],
@@ -134,4 +130,25 @@ proof fn next_piece_fits<Tag: Owned>(pieces: [Piece], at: Int, slots: [Slot<Tag>
     prove next == done + [mark]
     prove marks[done.size] == mark and marks[..done.size] == done
   }
+}
+
+spec fn markup_in<Tag: Owned + Copy>(slots: [Slot<Tag>]) -> [List<Token<Tag>>] {
+  slots.map(slot => match slot {
+    :pair(tag) => [Token<Tag>.start(tag)]
+    :single(node) => tokens(node)
+    :used => []
+  })
+}
+
+// The tokens up to and including the start of the innermost open pair.
+spec fn outer_tokens<Tag: Owned + Copy>(
+  outer: [List<Node<Tag>>],
+  open: [Int],
+  markup: [List<Token<Tag>>],
+) -> [Token<Tag>] {
+  siblings = outer.last() else return []
+  number = open.last() else return []
+  outer_tokens(outer[..outer.size - 1], open[..open.size - 1], markup)
+    + tokens_of(siblings)
+    + (markup.get(number - 1) else [])
 }
