@@ -1,11 +1,14 @@
 // What a rebuilt document should be. This is only for claims.
 
+part proofs/placing
+
+import ./grammar { Symbol }
 import ./notation { Piece }
-import ./numbering { Content, contents_of, contents_within }
+import ./numbering { Content, contents_of, contents_within, placeholders_of, symbols_of }
 import ./outline { Part, Run }
 import ./rewrites { Outcome }
 import ./tree { Node }
-import ./views { of_parts, of_run }
+import ./views { of_part, of_parts, of_run }
 
 // A tree is written out as these, much as HTML is. No two trees have the same tokens.
 pub spec type Token<Tag: Owned> = text(List<u8>) | start(Tag) | end
@@ -102,4 +105,36 @@ pub spec fn filled<Tag: Owned + Copy>(pieces: [Piece], markup: [List<Token<Tag>>
 
 pub spec fn contents_of_runs<Tag: Owned>(runs: [Run<Tag>]) -> [Content] {
   runs.map(run => of_run(run)).flat_map(stretch => contents_of(stretch))
+}
+
+// The same tokens, whichever way their text was split among nodes.
+pub spec fn bytewise<Tag: Owned + Copy>(all: [Token<Tag>]) -> [Token<Tag>] {
+  all.flat_map(token => {
+    if token is :text(bytes) { bytes.map(byte => Token<Tag>.text([byte])) } else { [token] }
+  })
+}
+
+// Each number is put back as the markup that it was sent out for: filling in a segment's own text
+// gives its passage again.
+pub proof fn numbers_agree<Tag: Owned + Copy>(
+  passage: [Part<Tag>],
+  pieces: [Piece],
+  outcomes: [Outcome],
+  id: Int,
+) {
+  spec sent = numbering.content(of_parts(passage))
+
+  require sent.placeholders.size <= Size.max_items()
+  require grammar.symbols_in(pieces) == grammar.meaning(sent.text)
+
+  claim identical(
+    bytewise(filled(pieces, markup_of(passage, outcomes, id))),
+    bytewise(expected_parts(passage, outcomes, id)),
+  )
+
+  markup = markup_of(passage, outcomes, id)
+  numbering.reads_as_its_passage(of_parts(passage))
+  filling_goes_by_symbols(pieces, markup)
+  markup_is_counted(passage, outcomes, id)
+  parts_are_put_back(passage, outcomes, id, markup, 0)
 }

@@ -1,0 +1,104 @@
+// Lemmas for `numbers_agree`.
+
+part of placing
+
+spec fn filled_symbols<Tag: Owned + Copy>(
+  symbols: [Symbol],
+  markup: [List<Token<Tag>>],
+) -> [Token<Tag>] {
+  symbols.flat_map(symbol => match symbol {
+    :byte(byte) => [Token<Tag>.text([byte])]
+    :mark(:open(number) | :single(number)) => bytewise(markup.get(number - 1) else [])
+    :mark(:close(_)) => [Token<Tag>.end]
+    :stray(_) => []
+  })
+}
+
+proof fn words_are_put_back<Tag: Owned + Copy>(words: [u8], markup: [List<Token<Tag>>]) {
+  decreases words.size
+  claim identical(
+    filled_symbols(grammar.as_words(words), markup),
+    words.map(byte => Token<Tag>.text([byte])),
+  )
+
+  if words.last() is some(last) {
+    earlier = words[..words.size - 1]
+    words_are_put_back(earlier, markup)
+    prove grammar.as_words(words) == grammar.as_words(earlier) + [Symbol.byte(last)]
+  }
+}
+
+proof fn filling_goes_by_symbols<Tag: Owned + Copy>(pieces: [Piece], markup: [List<Token<Tag>>]) {
+  decreases pieces.size
+  claim identical(
+    bytewise(filled(pieces, markup)),
+    filled_symbols(grammar.symbols_in(pieces), markup),
+  )
+
+  if pieces.last() is some(last) {
+    earlier = pieces[..pieces.size - 1]
+    filling_goes_by_symbols(earlier, markup)
+    if last is :words(words) { words_are_put_back(words.bytes, markup) }
+    prove identical(filled(pieces, markup), filled(earlier, markup) + filled([last], markup))
+    prove grammar.symbols_in(pieces) == grammar.symbols_in(earlier) + grammar.symbols_in([last])
+    prove identical(
+      bytewise(filled([last], markup)),
+      filled_symbols(grammar.symbols_in([last]), markup),
+    )
+  }
+}
+
+proof fn markup_is_counted<Tag: Owned + Copy>(parts: [Part<Tag>], outcomes: [Outcome], id: Int) {
+  claim markup_of(parts, outcomes, id).size == placeholders_of(of_parts(parts)).size
+
+  if parts.last() is some(last) {
+    earlier = parts[..parts.size - 1]
+    markup_is_counted(earlier, outcomes, id)
+    prove of_parts(parts) == of_parts(earlier) + [of_part(last)]
+    if last is :span(span) {
+      markup_is_counted(span.parts, outcomes, id + contents_within(of_parts(earlier)).size)
+    }
+  }
+}
+
+// The parts' own markup is in `markup`, after the first `before` items.
+proof fn parts_are_put_back<Tag: Owned + Copy>(
+  parts: [Part<Tag>],
+  outcomes: [Outcome],
+  id: Int,
+  markup: [List<Token<Tag>>],
+  before: Int,
+) {
+  spec own = markup_of(parts, outcomes, id)
+
+  require 0 <= before, before + own.size <= markup.size <= Size.max_items()
+  require identical(markup[before..before + own.size], own)
+
+  claim identical(
+    filled_symbols(symbols_of(of_parts(parts), before), markup),
+    bytewise(expected_parts(parts, outcomes, id)),
+  )
+
+  if parts.last() is some(last) {
+    earlier = parts[..parts.size - 1]
+    last_id = id + contents_within(of_parts(earlier)).size
+    ahead = before + markup_of(earlier, outcomes, id).size
+    markup_is_counted(earlier, outcomes, id)
+    parts_are_put_back(earlier, outcomes, id, markup, before)
+    prove of_parts(parts) == of_parts(earlier) + [of_part(last)]
+    symbols = numbering.symbols_for(of_part(last), ahead)
+    prove symbols_of(of_parts(parts), before) == symbols_of(of_parts(earlier), before) + symbols
+    if last is :text(text) { words_are_put_back(text.bytes, markup) }
+    if last is not :text(_) { prove identical(markup[ahead], own[ahead - before]) }
+    if last is :span(span) {
+      parts_are_put_back(span.parts, outcomes, last_id, markup, ahead + 1)
+    }
+
+    prove identical(
+      filled_symbols(symbols, markup),
+      bytewise(expected(last, outcomes, last_id)),
+    ) by {
+      cases last
+    }
+  }
+}
