@@ -8,6 +8,7 @@ import ./src/notation
 import ./src/numbering
 import ./src/outline { Part }
 import ./src/placing
+import ./src/protection
 import ./src/rebuilding
 import ./src/rewrites
 import ./src/segments
@@ -57,6 +58,7 @@ pub fn extract<Tag: Owned + Copy>(
   claim never panics except ["deep recursion"]
   claim terminates
   claim identical(outline.original(result.root), :element(document))
+  claim protection.seals(result.root, :element(document), role_of)
   claim segments.contents(result.segments)
     == numbering.contents_in(views.of_document(document, role_of))
 
@@ -76,6 +78,8 @@ pub fn Extraction.rebuild<Tag: Owned + Copy>(self, returned: [Rewrite]) -> Rebui
     placing.tokens(:element(result.document)),
     placing.expected(@root, rewrites.outcomes(@segments, returned), 0),
   )
+
+  claim protection.preserves([:element(result.document)], [@root])
 
   // A segment is reported exactly when its own rewrites can't be used, whatever the others are.
   claim every id, segment in @segments {

@@ -1,7 +1,8 @@
 // Laws about extracting and then rebuilding. This file has no `pub module` line, so the package's
 // users can't import it.
 
-import ./passages { Element, Node, Rebuilt, Role }
+import ./passages { Element, Node, Rebuilt, Rewrite, Role }
+import ./src/protection { copies }
 import ./src/rewrites
 import ./src/segments
 import ./src/views
@@ -27,6 +28,17 @@ pub fn return_unchanged(document: Element<Tag>) -> Rebuilt<Tag> {
 }
 
 spec fn is_protected(tag: Tag) -> Bool { tag.role is :protected_inline | :protected_block }
+
+// Whatever comes back, no protected element is changed, lost, doubled or made up.
+pub fn return_anything(document: Element<Tag>, returned: [Rewrite]) -> Rebuilt<Tag> {
+  claim every element: Element<Tag> {
+    if is_protected(element.tag) {
+      copies(element, :element(result.document)) == copies(element, :element(document))
+    }
+  }
+
+  passages.extract(document, role_of).rebuild(returned)
+}
 
 // Two nodes that differ only in their attributes, and in what's inside protected elements.
 spec fn look_alike(first: Node<Tag>, second: Node<Tag>) -> Bool {

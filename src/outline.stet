@@ -1,6 +1,7 @@
 // A tree with its classification applied. Extracting and rebuilding both work from the outline, so
 // they can't disagree on what's protected or where a passage ends.
 
+import ./protection { copies_among, sealed_among, seals, stays_shut_among }
 import ./tree { Element, Node, Role }
 import ./views
 
@@ -39,6 +40,7 @@ pub spec fn original<Tag: Owned + Copy>(part: Part<Tag>) -> Node<Tag> {
 pub fn outline<Tag: Owned + Copy>(root: Element<Tag>, role_of: pure fn(Tag) -> Role) -> Part<Tag> {
   claim identical(original(result), :element(root))
   claim views.of_part(result) == views.of_document(root, role_of)
+  claim seals(result, :element(root), role_of)
 
   match role_of(root.tag) {
     :protected_inline | :protected_block => :sealed(root)
@@ -54,6 +56,9 @@ fn container_of<Tag: Owned + Copy>(
 
   claim identical(original(:container(result)), :element(element))
   claim result.runs.map(run => views.of_run(run)) == views.stretches(siblings)
+  claim if not views.is_protected(role_of(element.tag)) {
+    seals(:container(result), :element(element), role_of)
+  }
 
   var runs = List<Run<Tag>>(), pending = List<Part<Tag>>()
   for at, child in element.children {
@@ -66,6 +71,14 @@ fn container_of<Tag: Owned + Copy>(
     invariant views.stretches(siblings[..at])
       == runs.map(run => views.of_run(run))
         + if pending.is_empty() { [] } else { [views.stretch(views.of_parts(pending))] }
+    invariant every wanted: Element<Tag> {
+      if views.is_protected(role_of(wanted.tag)) {
+        (every run in runs { stays_shut_among(wanted.tag, run.parts) })
+          and stays_shut_among(wanted.tag, pending)
+          and runs.sum(run => sealed_among(wanted, run.parts)) + sealed_among(wanted, pending)
+            == copies_among(wanted, element.children[..at])
+      }
+    }
 
     part = part_of(child, role_of)
     if child is :element(inner) and role_of(inner.tag).ends_passage() {
@@ -83,6 +96,7 @@ fn container_of<Tag: Owned + Copy>(
 fn part_of<Tag: Owned + Copy>(node: Node<Tag>, role_of: pure fn(Tag) -> Role) -> Part<Tag> {
   claim identical(original(result), node)
   claim views.of_part(result) == views.of_node(node, role_of).view
+  claim seals(result, node, role_of)
 
   element = match node {
     :text(text) => return :text(text)
@@ -99,7 +113,16 @@ fn part_of<Tag: Owned + Copy>(node: Node<Tag>, role_of: pure fn(Tag) -> Role) ->
     }
     :inline | :optional_inline => {
       var parts = List<Part<Tag>>()
-      for child in element.children { parts.push(part_of(child, role_of)) }
+      for at, child in element.children {
+        invariant every wanted: Element<Tag> {
+          if views.is_protected(role_of(wanted.tag)) {
+            stays_shut_among(wanted.tag, parts)
+              and sealed_among(wanted, parts) == copies_among(wanted, element.children[..at])
+          }
+        }
+
+        parts.push(part_of(child, role_of))
+      }
 
       :span(Span { tag: element.tag, is_optional: role == :optional_inline, parts })
     }

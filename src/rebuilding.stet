@@ -10,6 +10,7 @@ import ./notation { Mark, Piece }
 import ./numbering { Content, contents_in, contents_of, contents_within, placeholders_of }
 import ./outline { Part, Run, original }
 import ./placing { Token, contents_of_runs, tokens, tokens_of }
+import ./protection { copies, copies_among, preserves, sealed_among, stays_shut_among }
 import ./rewrites { Outcome }
 import ./tree { Element, Node }
 import ./views { of_part, of_parts, of_run }
@@ -32,6 +33,7 @@ pub fn rebuild<Tag: Owned + Copy>(root: Part<Tag>, outcomes: [Outcome]) -> Node<
   proved require are_covered(contents_in(of_part(root)), outcomes, 0)
   claim (result is :text(_)) == (root is :text(_))
   claim identical(tokens(result), placing.expected(root, outcomes, 0))
+  claim preserves([result], [root])
   claim if changes_nothing(outcomes) { identical(result, original(root)) }
 
   var next_id = 0
@@ -47,6 +49,7 @@ fn node_of<Tag: Owned + Copy>(
   claim next_id == old next_id + contents_in(of_part(part)).size
   claim (result is :text(_)) == (part is :text(_))
   claim identical(tokens(result), placing.expected(part, outcomes, old next_id))
+  claim preserves([result], [part])
   claim if changes_nothing(outcomes) { identical(result, original(part)) }
 
   match part {
@@ -63,6 +66,12 @@ fn node_of<Tag: Owned + Copy>(
           tokens_of(children),
           placing.expected_runs(container.runs[..at], outcomes, old next_id),
         )
+        invariant every wanted: Element<Tag> {
+          if every each_run in container.runs { stays_shut_among(wanted.tag, each_run.parts) } {
+            copies_among(wanted, children)
+              == container.runs[..at].sum(done => sealed_among(wanted, done.parts))
+          }
+        }
 
         proof run_is_covered(container.runs, at, outcomes, old next_id)
         children.append(nodes_of_run(run, outcomes, edit next_id))
@@ -81,6 +90,7 @@ fn nodes_of<Tag: Owned + Copy>(
   proved require are_covered(contents_within(of_parts(parts)), outcomes, next_id)
   claim next_id == old next_id + contents_within(of_parts(parts)).size
   claim identical(tokens_of(result), placing.expected_parts(parts, outcomes, old next_id))
+  claim preserves(result, parts)
   claim if changes_nothing(outcomes) { identical(result, parts.map(part => original(part))) }
 
   var nodes = List<Node<Tag>>()
@@ -90,6 +100,7 @@ fn nodes_of<Tag: Owned + Copy>(
       tokens_of(nodes),
       placing.expected_parts(parts[..at], outcomes, old next_id),
     )
+    invariant preserves(nodes, parts[..at])
 
     proof part_is_covered(parts, at, outcomes, old next_id)
     nodes.push(node_of(part, outcomes, edit next_id))
@@ -106,6 +117,7 @@ fn nodes_of_run<Tag: Owned + Copy>(
   proved require are_covered(contents_of(of_run(run)), outcomes, next_id)
   claim next_id == old next_id + contents_of(of_run(run)).size
   claim identical(tokens_of(result), placing.expected_run(run, outcomes, old next_id))
+  claim preserves(result, run.parts)
   claim if changes_nothing(outcomes) { identical(result, run.parts.map(part => original(part))) }
 
   proof passage_is_covered(run, outcomes, next_id)
@@ -137,9 +149,11 @@ fn add_slots<Tag: Owned + Copy>(
     markup_in(slots),
     markup_in(old slots) + placing.markup_of(parts, outcomes, old next_id),
   )
+  claim gains_sealed(slots, old slots, parts)
 
   for at, part in parts {
     invariant next_id == old next_id + contents_within(of_parts(parts[..at])).size
+    invariant gains_sealed(slots, old slots, parts[..at])
     invariant kinds(slots) == kinds(old slots) + loosened(placeholders_of(of_parts(parts[..at])))
     invariant identical(
       markup_in(slots),
@@ -164,6 +178,11 @@ fn assemble<Tag: Owned + Copy>(pieces: [Piece], take slots: List<Slot<Tag>>) -> 
   proved require fits(marks, slots)
   claim never panics
   claim identical(tokens_of(result), placing.filled(pieces, markup_in(slots)))
+  claim every wanted: Element<Tag> {
+    if has_no_pair(wanted.tag, slots) {
+      copies_among(wanted, result) == copies_in_slots(wanted, slots)
+    }
+  }
 
   // `outer` holds the nodes that came before each pair that's still open.
   var unused = take slots, nodes = List<Node<Tag>>(), outer = List<List<Node<Tag>>>()
@@ -180,6 +199,14 @@ fn assemble<Tag: Owned + Copy>(pieces: [Piece], take slots: List<Slot<Tag>>) -> 
       outer_tokens(outer, still_open(done), markup_in(old slots)) + tokens_of(nodes),
       placing.filled(pieces[..at], markup_in(old slots)),
     )
+    invariant every wanted: Element<Tag> {
+      if has_no_pair(wanted.tag, old slots) {
+        outer.sum(siblings => copies_among(wanted, siblings))
+            + copies_among(wanted, nodes)
+            + copies_in_slots(wanted, unused)
+          == copies_in_slots(wanted, old slots)
+      }
+    }
 
     proof next_piece_fits(pieces, at, old slots)
     match piece {

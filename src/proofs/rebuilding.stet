@@ -152,3 +152,26 @@ spec fn outer_tokens<Tag: Owned + Copy>(
     + tokens_of(siblings)
     + (markup.get(number - 1) else [])
 }
+
+spec fn copies_in_slots<Tag: Owned>(wanted: Element<Tag>, slots: [Slot<Tag>]) -> Int {
+  slots.sum(slot => if slot is :single(node) { copies(wanted, node) } else { 0 })
+}
+
+spec fn has_no_pair<Tag: Owned>(tag: Tag, slots: [Slot<Tag>]) -> Bool {
+  every slot in slots { not (slot is :pair(other) and identical(other, tag)) }
+}
+
+// The slots that were added for some parts have all that's sealed in them.
+spec fn gains_sealed<Tag: Owned + Copy>(
+  slots: [Slot<Tag>],
+  before: [Slot<Tag>],
+  parts: [Part<Tag>],
+) -> Bool {
+  every wanted: Element<Tag> {
+    if stays_shut_among(wanted.tag, parts) and has_no_pair(wanted.tag, before) {
+      has_no_pair(wanted.tag, slots)
+        and copies_in_slots(wanted, slots)
+          == copies_in_slots(wanted, before) + sealed_among(wanted, parts)
+    }
+  }
+}
