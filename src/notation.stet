@@ -61,7 +61,6 @@ pub fn read(text: Str) -> List<Piece> fails StrayBrace {
 
   var input = scan.new(text), pieces = List<Piece>()
   loop {
-    invariant input.text == text
     invariant symbols_in(pieces) + meaning(input.rest.bytes) == meaning(text.bytes)
     invariant not has_stray(symbols_in(pieces))
     decreases input.remaining()

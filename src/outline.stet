@@ -113,16 +113,7 @@ fn part_of<Tag: Owned + Copy>(node: Node<Tag>, role_of: pure fn(Tag) -> Role) ->
     }
     :inline | :optional_inline => {
       var parts = List<Part<Tag>>()
-      for at, child in element.children {
-        invariant every wanted: Element<Tag> {
-          if views.is_protected(role_of(wanted.tag)) {
-            stays_shut_among(wanted.tag, parts)
-              and sealed_among(wanted, parts) == copies_among(wanted, element.children[..at])
-          }
-        }
-
-        parts.push(part_of(child, role_of))
-      }
+      for child in element.children { parts.push(part_of(child, role_of)) }
 
       :span(Span { tag: element.tag, is_optional: role == :optional_inline, parts })
     }

@@ -100,7 +100,6 @@ fn nodes_of<Tag: Owned + Copy>(
       tokens_of(nodes),
       placing.expected_parts(parts[..at], outcomes, old next_id),
     )
-    invariant preserves(nodes, parts[..at])
 
     proof part_is_covered(parts, at, outcomes, old next_id)
     nodes.push(node_of(part, outcomes, edit next_id))
@@ -127,7 +126,6 @@ fn nodes_of_run<Tag: Owned + Copy>(
     if outcomes[id] is :changed(pieces) {
       var slots = List<Slot<Tag>>()
       add_slots(run.parts, outcomes, edit next_id, edit slots)
-      proof safe_pieces_fit(pieces, placeholders_of(of_parts(run.parts)), slots)
       return assemble(pieces, slots)
     }
   }

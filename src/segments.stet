@@ -90,11 +90,7 @@ fn collect_within<Tag: Owned>(parts: [Part<Tag>], anchor: Anchor?, edit segments
   claim if is_numbered(old segments) { is_numbered(segments) }
   claim contents(segments) == contents(old segments) + contents_within(of_parts(parts))
 
-  for at, part in parts {
-    invariant contents(segments) == contents(old segments) + contents_within(of_parts(parts[..at]))
-
-    collect(part, anchor, edit segments)
-  }
+  for part in parts { collect(part, anchor, edit segments) }
 }
 
 fn collect_passage<Tag: Owned>(run: Run<Tag>, anchor: Anchor?, edit segments: List<Segment>) {

@@ -27,17 +27,14 @@ proof fn replacing_doubles(bytes: [u8], brace: u8) {
 
   if bytes.find_bytes([brace]) is some(at) {
     replacing_doubles(bytes[at + 1..], brace)
-    prove not bytes[..at].has(brace)
     prove doubled(bytes[..at], brace) == bytes[..at]
-    prove bytes == bytes[..at] + [brace] + bytes[at + 1..]
-  } else {
-    prove not bytes.has(brace)
   }
 }
 
 pub proof fn replacing_doubles_braces(bytes: [u8]) {
   claim bytes.replace(['{'], ['{', '{']).replace(['}'], ['}', '}']) == spelled(as_words(bytes))
 
+  // Each `replace` doubles one kind of brace.
   replacing_doubles(bytes, '{')
   replacing_doubles(doubled(bytes, '{'), '}')
   doubling_spells(bytes)
@@ -50,9 +47,7 @@ proof fn doubling_spells(bytes: [u8]) {
   if bytes.last() is some(last) {
     before = bytes[..bytes.size - 1]
     doubling_spells(before)
-    prove doubled(bytes, '{') == doubled(before, '{') + doubled([last], '{')
     prove as_words(bytes) == as_words(before) + [Symbol.byte(last)]
-    prove doubled(doubled([last], '{'), '}') == spelling(:byte(last))
   }
 }
 

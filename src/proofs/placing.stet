@@ -24,7 +24,6 @@ proof fn words_are_put_back<Tag: Owned + Copy>(words: [u8], markup: [List<Token<
   if words.last() is some(last) {
     earlier = words[..words.size - 1]
     words_are_put_back(earlier, markup)
-    prove grammar.as_words(words) == grammar.as_words(earlier) + [Symbol.byte(last)]
   }
 }
 
@@ -39,8 +38,6 @@ proof fn filling_goes_by_symbols<Tag: Owned + Copy>(pieces: [Piece], markup: [Li
     earlier = pieces[..pieces.size - 1]
     filling_goes_by_symbols(earlier, markup)
     if last is :words(words) { words_are_put_back(words.bytes, markup) }
-    prove identical(filled(pieces, markup), filled(earlier, markup) + filled([last], markup))
-    prove grammar.symbols_in(pieces) == grammar.symbols_in(earlier) + grammar.symbols_in([last])
     prove identical(
       bytewise(filled([last], markup)),
       filled_symbols(grammar.symbols_in([last]), markup),
@@ -54,7 +51,6 @@ proof fn markup_is_counted<Tag: Owned + Copy>(parts: [Part<Tag>], outcomes: [Out
   if parts.last() is some(last) {
     earlier = parts[..parts.size - 1]
     markup_is_counted(earlier, outcomes, id)
-    prove of_parts(parts) == of_parts(earlier) + [of_part(last)]
     if last is :span(span) {
       markup_is_counted(span.parts, outcomes, id + contents_within(of_parts(earlier)).size)
     }

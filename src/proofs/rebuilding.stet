@@ -2,19 +2,6 @@
 
 part of rebuilding
 
-proof fn middle_is_covered(
-  before: [Content],
-  middle: [Content],
-  after: [Content],
-  outcomes: [Outcome],
-  first_id: Int,
-) {
-  require are_covered(before + middle + after, outcomes, first_id)
-  claim are_covered(middle, outcomes, first_id + before.size)
-
-  prove every i, passage in middle { (before + middle + after)[before.size + i] == passage }
-}
-
 proof fn run_is_covered<Tag: Owned>(runs: [Run<Tag>], at: Int, outcomes: [Outcome], first_id: Int) {
   spec before = contents_of_runs(runs[..at])
   spec own = contents_of(of_run(runs[at]))
@@ -23,12 +10,6 @@ proof fn run_is_covered<Tag: Owned>(runs: [Run<Tag>], at: Int, outcomes: [Outcom
 
   claim are_covered(own, outcomes, first_id + before.size)
   claim contents_of_runs(runs[..at + 1]) == before + own
-
-  prove runs.map(run => of_run(run))
-    == runs[..at].map(run => of_run(run))
-      + [of_run(runs[at])]
-      + runs[at + 1..].map(run => of_run(run))
-  middle_is_covered(before, own, contents_of_runs(runs[at + 1..]), outcomes, first_id)
 }
 
 proof fn part_is_covered<Tag: Owned>(
@@ -44,9 +25,6 @@ proof fn part_is_covered<Tag: Owned>(
 
   claim are_covered(own, outcomes, first_id + before.size)
   claim of_parts(parts[..at + 1]) == of_parts(parts[..at]) + [of_part(parts[at])]
-
-  prove of_parts(parts) == of_parts(parts[..at]) + [of_part(parts[at])] + of_parts(parts[at + 1..])
-  middle_is_covered(before, own, contents_within(of_parts(parts[at + 1..])), outcomes, first_id)
 }
 
 proof fn passage_is_covered<Tag: Owned>(run: Run<Tag>, outcomes: [Outcome], id: Int) {
@@ -57,11 +35,6 @@ proof fn passage_is_covered<Tag: Owned>(run: Run<Tag>, outcomes: [Outcome], id: 
   claim are_covered(inner, outcomes, id + Int(run.is_passage))
   claim if run.is_passage and outcomes[id] is :changed(pieces) {
     checking.is_safe(pieces, placeholders_of(of_parts(run.parts)))
-  }
-
-  if run.is_passage {
-    prove contents_of(of_run(run))[0] == numbering.content(of_parts(run.parts))
-    middle_is_covered([numbering.content(of_parts(run.parts))], inner, [], outcomes, id)
   }
 }
 
@@ -94,18 +67,6 @@ spec fn fits<Tag: Owned>(marks: [Mark], slots: [Slot<Tag>]) -> Bool {
     }
 }
 
-proof fn safe_pieces_fit<Tag: Owned>(
-  pieces: [Piece],
-  placeholders: [Placeholder],
-  slots: [Slot<Tag>],
-) {
-  require checking.is_safe(pieces, placeholders), kinds(slots) == loosened(placeholders)
-  claim fits(marks_among(symbols_in(pieces)), slots)
-
-  prove slots.size == placeholders.size
-  prove every i in 0..slots.size { kinds(slots)[i] == loosened(placeholders)[i] }
-}
-
 proof fn next_piece_fits<Tag: Owned>(pieces: [Piece], at: Int, slots: [Slot<Tag>]) {
   spec done = marks_among(symbols_in(pieces[..at]))
   spec next = marks_among(symbols_in(pieces[..at + 1]))
@@ -125,7 +86,6 @@ proof fn next_piece_fits<Tag: Owned>(pieces: [Piece], at: Int, slots: [Slot<Tag>
 
   marks = marks_among(symbols_in(pieces))
   prove symbols_in(pieces) == symbols_in(pieces[..at + 1]) + symbols_in(pieces[at + 1..])
-  prove marks == next + marks_among(symbols_in(pieces[at + 1..]))
   if pieces[at] is :mark(mark) {
     prove next == done + [mark]
     prove marks[done.size] == mark and marks[..done.size] == done
