@@ -55,7 +55,8 @@ when rewrites come back days later, just extract again.
 
 A rewrite may reorder and nest its placeholders freely. It's rejected if it loses a required one,
 invents or repeats one, crosses two pairs, closes a pair before opening it, or has a stray brace.
-`segment.problem_with(text)` checks a text ahead of time. `rebuild` never fails, and returns:
+`segment.problem_with(text)` checks a text ahead of time. No rewrite can make `rebuild` fail. It
+returns:
 
 - `document`, with every acceptable rewrite applied.
 - `kept`, the segments left in their original wording, each with a reason: it was `rejected`, it was
@@ -64,22 +65,50 @@ invents or repeats one, crosses two pairs, closes a pair before opening it, or h
 
 ## What's proved, and what's tested
 
-Proved, for calls that return:
+Proved, for every document and whatever rewrites come back:
 
 - Returning every segment unchanged rebuilds an equal tree, with nothing kept or unmatched.
-- Once a new text has been split into words and placeholders, it's accepted exactly when it breaks
-  none of the rules above for the placeholders that its segment lists.
-- Whether a segment is accepted depends only on its own rewrites, and it's listed in `kept` exactly
-  when it isn't.
+- Protected content isn't exposed. Two documents that differ only inside protected elements, or in
+  tags that have the same role, give segments with the same texts and placeholders.
+- Protected content isn't altered. Each protected element is in the rebuilt tree, with its tag and
+  all that's inside it, exactly as many times as it was in the document.
+- There's a segment for each passage, in document order, with that passage's words and placeholders.
+  Its text reads back as those, so words that look like a placeholder stay words.
+- A new text is accepted exactly when it breaks none of the rules above.
+- Whether a segment is accepted depends only on its own rewrites. It's listed in `kept`, once and in
+  order, exactly when it isn't, and the reason given is true of it. `unmatched` has exactly the
+  rewrites whose id and source fit no segment.
+- Every accepted rewrite replaces its own passage, even in a footnote of a rejected sentence, and
+  each placeholder becomes the markup that it was sent out for. Nothing else in the tree changes.
+- `extract` and `rebuild` end, and don't panic unless the stack or the memory runs out.
 
-The package is generic, and the proofs are checked for a sample tag that can have any role
-(proved.stet). The rest is only tested, by examples and on random documents against a plain model:
+Where the proofs stop:
 
-- The segments' texts and placeholders, and splitting a text into words and placeholders.
-- That an accepted rewrite is put in the right place, with the right markup, and which reason is
-  reported for a rejected one.
-- That the segments don't depend on protected content, and that it's in the rebuilt tree unchanged.
-  That each single placeholder is put back exactly once is also checked on every call.
+- The package is generic, and they're checked for a sample tag that can have any role (proved.stet),
+  and for the tags in demo/ and test/. They can't say that your `role_of` protects the right
+  elements, or that it doesn't panic.
+- They hold the code to definitions that only claims use, so a mistake in one of those would be
+  missed unless it broke another claim or a test. These are the ones to read:
+
+| File in src/ | Defines |
+|-|-|
+| views.stet | What may be shown of a document, and where its passages end |
+| numbering.stet | The segments that it gives |
+| grammar.stet | What a segment's text means |
+| checking.stet, rewrites.stet | Which rewrites are accepted, and when a reason is true |
+| placing.stet | What the rebuilt tree should be |
+| protection.stet | How protected elements are counted |
+
+Only tested:
+
+- Anchors, and that they don't depend on protected content.
+- That a changed passage has no empty or neighboring text nodes.
+- That `problem_with` finds no fault in a segment's own text.
+- The JSON forms, and the wording of messages.
+
+The tests also compare the segments, the reports and the rebuilt tree with a plain model, on random
+documents whose rewrites are reordered, faulty, missing, repeated, conflicting or stale. That each
+single placeholder is put back exactly once is checked on every call, as well as proved.
 
 Extracting and rebuilding 500,000 short paragraphs takes about two seconds. Both recurse over the
 document, so one that's too deep for the stack panics. That took over 100,000 levels in a native

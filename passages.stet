@@ -79,6 +79,7 @@ pub fn Extraction.rebuild<Tag: Owned + Copy>(self, returned: [Rewrite]) -> Rebui
     placing.expected(@root, rewrites.outcomes(@segments, returned), 0),
   )
 
+  // With `extract`'s claims, this gives proved.stet's law that protected content survives.
   claim protection.preserves([:element(result.document)], [@root])
 
   // A segment is reported exactly when its own rewrites can't be used, whatever the others are.
