@@ -9,6 +9,7 @@ import ./numbering {
   Content, contents_in, contents_of, contents_within, placeholders_of, symbols_of,
 }
 import ./outline { Part, Run }
+import ./rewrites
 import ./views { of_part, of_parts, of_run }
 
 // A passage, as it's shown to a translator or an editor.
@@ -30,6 +31,9 @@ pub Segment is Json
 pub Rewrite is Json
 
 pub fn Segment.rewritten(self, take text: Text) -> Rewrite {
+  // `rebuild` takes it as this segment's rewrite, with exactly this text.
+  claim rewrites.texts_for(@id, self, [result]) == [old text]
+
   Rewrite { id: @id, source: @text, text }
 }
 

@@ -1,8 +1,13 @@
 import json
-import passages { Anchor, Element, Segment }
+import passages { Anchor, Element, Segment, element }
 import ./markup { extracted, parse, role_of }
 
 fn texts(source: Str) -> List<Text> { extracted(source).segments.map(segment => segment.text) }
+
+test "`element` makes a node with its tag and all its children" {
+  expect [element<Text>("p", [:text("One"), element<Text>("br"), :text("Two")])]
+    == parse("p[One|br[]Two]").children
+}
 
 test "inline markup becomes numbered placeholders in a whole sentence" {
   expect extracted("p[Read a[the em[new] guide] br[]first.]").segments == [

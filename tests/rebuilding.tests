@@ -52,6 +52,10 @@ test "unchanged segments keep empty and split text nodes" {
   expect result.document == document and result.kept == []
 }
 
+test "a rewrite's whitespace is kept" {
+  expect rebuilt("Hi", [" Salut\n"]).document == parse(" Salut\n")
+}
+
 test "doubled braces come back as words" {
   expect rebuilt("Hi", [`{{1/}} <b>`]).document == parse(`{1/} <b>`)
 }
