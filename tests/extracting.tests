@@ -76,3 +76,9 @@ test "a segment can be sent as JSON" {
       + `"anchor":{"segment_id":0,"placeholder":1}}`
   expect json.decode<Segment>(sent) == segment
 }
+
+test "a segment's JSON needs its placeholders, but no anchor" {
+  expect json.try_decode<Segment>(`{"id":0,"text":"Hi{1/}"}`) is none
+  expect json.decode<Segment>(`{"id":0,"text":"Hi{1/}","placeholders":["single"]}`)
+    == extracted("Hi|br[]").segments[0]
+}

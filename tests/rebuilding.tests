@@ -83,6 +83,16 @@ test "rewrites can be read from JSON" {
   expect extracted("Hi").rebuild(returned).document == parse("Salut")
 }
 
+test "a rewrite's JSON needs every field, so that a missing text can't blank its passage" {
+  partial = each(
+    `{"id":0,"source":"Hi"}`,
+    `{"id":0,"source":"Hi","text":null}`,
+    `{"id":0,"text":"Salut"}`,
+    `{"source":"Hi","text":"Salut"}`,
+  )
+  expect json.try_decode<Rewrite>(partial) is none
+}
+
 test "a rewrite can be checked before it's sent back" {
   segment = extracted("a[Hi]").segments[0]
   expect segment.problem_with(`{1}Salut{/1}`) is none
