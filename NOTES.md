@@ -1,6 +1,12 @@
 # Notes
 
 ## Open questions
+- Does `rebuild` have to notice that the document was edited after its segments went out? SPEC.md
+  doesn't say. A rewrite is matched by its id and source text alone. So if the second of two "Yes"
+  paragraphs is rewritten as "No", and a paragraph is added above both, the first becomes "No",
+  unreported. A fingerprint of all the segments in each rewrite would stop that, but it would change
+  the JSON, void every rewrite on any change of wording, and still miss two such paragraphs that were
+  swapped. For now, the caller has to keep the version that was sent out.
 - Should a blank rewrite be refused? SPEC.md rejects a segment only for its placeholders, and a copy
   editor may mean to delete a passage, so a blank one is applied if it loses no required
   placeholder. A caller whose file format uses "" for "not translated yet" has to leave those out.

@@ -51,7 +51,9 @@ brace that's part of the words is doubled, as `{{` or `}}`.
 
 A `Rewrite` has the segment's `id`, its `source` text and the new `text`, and `segment.rewritten`
 makes one. Both types can be sent as JSON. The same document always gives the same segments, so
-when rewrites come back days later, just extract again.
+when rewrites come back days later, extract again from the version that you sent out. Don't count on
+an edit being noticed. If one shifts the ids, a rewrite can land on another passage that has the
+same text, such as another cell that says "Yes", and that isn't reported.
 
 A rewrite may reorder and nest its placeholders freely. It's rejected if it loses a required one,
 invents or repeats one, crosses two pairs, closes a pair before opening it, or has a stray brace.
@@ -61,7 +63,8 @@ returns:
 - `document`, with every acceptable rewrite applied.
 - `kept`, the segments left in their original wording, each with a reason: it was `rejected`, it was
   `not_returned`, or its rewrites were `conflicting`.
-- `unmatched`, the rewrites whose id and source fit no segment, as when the document has been edited.
+- `unmatched`, the rewrites whose id and source fit no segment. If there are any, suspect that the
+  document has been edited.
 
 ## What's proved, and what's tested
 

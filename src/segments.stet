@@ -23,8 +23,9 @@ pub data Segment {
 // The sentence that a caption or a footnote is in, and the placeholder that stands for it there.
 pub data Anchor { segment_id: Int, placeholder: Int }
 
-// New wording for a segment. `source` is the text that was sent out. It keeps a rewrite from
-// landing on another passage if the document has been edited since, and the ids have shifted.
+// New wording for a segment. `source` is the text that was sent out. If the document has been
+// edited since, and the ids have shifted, it keeps a rewrite off any passage that reads
+// differently. It can't tell apart two passages that read the same.
 pub data Rewrite { id: Int, source: Text, text: Text }
 
 pub Segment is Json

@@ -64,11 +64,18 @@ test "a blank rewrite deletes the words, unless that loses a placeholder" {
   expect rebuilt("p[One]p[Two code[x]]", ["", ""]).document == parse("p[]p[Two code[x]]")
 }
 
-test "a rewrite doesn't land on another passage after the document is edited" {
+test "a rewrite doesn't land on different words after the document is edited" {
   rewrite = extracted("p[Pay]").segments[0].rewritten("Payer")
   result = extracted("p[Cancel]p[Pay]").rebuild([rewrite])
   expect result.document == parse("p[Cancel]p[Pay]")
   expect result.unmatched == [rewrite] and result.kept.size == 2
+}
+
+// NOTES.md asks the owner whether this should stay.
+test "after an edit, a rewrite lands on whichever passage has its id and its words" {
+  second = extracted("p[Yes]p[Yes]").segments[1].rewritten("No")
+  result = extracted("p[New]p[Yes]p[Yes]").rebuild([second])
+  expect result.document == parse("p[New]p[No]p[Yes]") and result.unmatched == []
 }
 
 test "a protected root comes back as it was" {
