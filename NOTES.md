@@ -7,6 +7,10 @@
   unreported. A fingerprint of all the segments in each rewrite would stop that, but it would change
   the JSON, void every rewrite on any change of wording, and still miss two such paragraphs that were
   swapped. For now, the caller has to keep the version that was sent out.
+- May a rewrite empty a pair, or move a placeholder out of the pair that it was in? SPEC.md doesn't
+  list either as a fault, so both are applied, unreported. A link can come back with nothing to click,
+  a linked image can lose its link, and a link's title can move to another link. Refusing them would
+  also refuse some fair translations, such as one that moves a footnote out of a bold phrase.
 - Should a blank rewrite be refused? SPEC.md rejects a segment only for its placeholders, and a copy
   editor may mean to delete a passage, so a blank one is applied if it loses no required
   placeholder. A caller whose file format uses "" for "not translated yet" has to leave those out.

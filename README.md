@@ -31,8 +31,7 @@ demo/main.stet is a longer example, with a footnote, protected code and a faulty
 ## Trees and roles
 
 A `Node` is text or an `Element`, which has a tag and children. The tag is any type of yours, such
-as a name with attributes, and is never shown or changed. To have an attribute such as `alt`
-translated, make it a child of its element. Your function gives each tag a `Role`:
+as a name with attributes, and is never shown or changed. Your function gives each tag a `Role`:
 
 | Role | For example | In a passage, it's | Its content |
 |-|-|-|-|
@@ -42,6 +41,10 @@ translated, make it a child of its element. Your function gives each tag a `Role
 | `embedded` | a footnote, an image | a single placeholder, `{1/}` | makes its own segments |
 | `protected_inline` | a command's name | a single placeholder | is never shown or changed |
 | `protected_block` | a code listing | the end of the passage | is never shown or changed |
+
+To have an attribute such as `alt` translated, make it a `block` child of its element. In a `block`
+or `embedded` element, it stays there. In an inline one, such as a link with a `title`, it's a
+placeholder like any other, which a rewrite may move out of that element or into another.
 
 ## Segments and rewrites
 

@@ -25,6 +25,18 @@ test "leaving out an optional pair keeps what's required inside it" {
     == [Kept { id: 0, reason: :rejected(:lost(:single(2))) }]
 }
 
+// NOTES.md asks the owner whether this should stay.
+test "a rewrite may move what's in a pair out of it, or into another" {
+  expect rebuilt("See a[img[]]", [`Voir {1}{/1}{2/}`]).document == parse("Voir a[]img[]")
+  expect rebuilt("a[x|title[Tip]] b[y]", [`{1}x{/1} {3}y{2/}{/3}`]).document
+    == parse("a[x] b[y|title[Tip]]")
+}
+
+test "an attribute that's a block stays in its embedded element" {
+  expect rebuilt("See img[alt[Cat]title[Tom]]", [`{1/} Voir`, "Chat", "Tomas"]).document
+    == parse("img[alt[Chat]title[Tomas]] Voir")
+}
+
 test "a bad segment is rejected alone, and its footnote still applies" {
   bad = each(`{1}x{/1}{2}y{/2}`, `{1}x{/1}{2}y{/2}{3/}{4/}`, `{1}x{2}{/1}y{/2}{3/}`, `{`)
   result = rebuilt("p[One]p[a[x]b[y]note[Two]]p[Three]", ["Un", bad, "Deux", "Trois"])
