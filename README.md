@@ -60,8 +60,8 @@ same text, such as another cell that says "Yes", and that isn't reported.
 
 A rewrite may reorder and nest its placeholders freely. It's rejected if it loses a required one,
 invents or repeats one, crosses two pairs, closes a pair before opening it, or has a stray brace.
-`segment.problem_with(text)` checks a text ahead of time. No rewrite can make `rebuild` fail. It
-returns:
+`segment.problem_with(text)` checks a text ahead of time. A bad rewrite doesn't make `rebuild` fail.
+It returns:
 
 - `document`, with every acceptable rewrite applied.
 - `kept`, the segments left in their original wording, each with a reason: it was `rejected`, it was
@@ -117,5 +117,7 @@ documents whose rewrites are reordered, faulty, missing, repeated, conflicting o
 single placeholder is put back exactly once is checked on every call, as well as proved.
 
 Extracting and rebuilding 500,000 short paragraphs takes about two seconds. Both recurse over the
-document, so one that's too deep for the stack panics. That took over 100,000 levels in a native
-build. A rewrite's own nesting uses no stack.
+document, so one that's too deep for the stack panics. 10,000 levels are tested. In a native build,
+the limit was about 60,000 with a tag of a name and attributes, and 40,000 with one of 500 bytes.
+Near it, whether `rebuild` panics can depend on which passages were changed. A rewrite's own nesting
+uses no stack here, but it can make the rebuilt tree deeper, by a level for each of its pairs.
