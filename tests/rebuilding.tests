@@ -25,7 +25,6 @@ test "leaving out an optional pair keeps what's required inside it" {
     == [Kept { id: 0, reason: :rejected(:lost(:single(2))) }]
 }
 
-// NOTES.md asks the owner whether this should stay.
 test "a rewrite may move what's in a pair out of it, or into another" {
   expect rebuilt("See a[img[]]", [`Voir {1}{/1}{2/}`]).document == parse("Voir a[]img[]")
   expect rebuilt("a[x|title[Tip]] b[y]", [`{1}x{/1} {3}y{2/}{/3}`]).document
@@ -83,7 +82,6 @@ test "a rewrite doesn't land on different words after the document is edited" {
   expect result.unmatched == [rewrite] and result.kept.size == 2
 }
 
-// NOTES.md asks the owner whether this should stay.
 test "after an edit, a rewrite lands on whichever passage has its id and its words" {
   second = extracted("p[Yes]p[Yes]").segments[1].rewritten("No")
   result = extracted("p[New]p[Yes]p[Yes]").rebuild([second])
