@@ -1,7 +1,9 @@
-// Decides whether the marks in a rewrite can stand for the markup of its segment.
+// Decides whether a rewrite can stand for its segment: its marks have to fit the markup, and it has
+// to hold something.
 
 import json { Json }
 import ./grammar { Symbol, has_stray, marks_among, meaning, symbols_in }
+import ./holding { holds_something }
 import ./notation { Mark, Piece }
 
 // What a number in a segment stands for. Only an optional pair may be left out of a rewrite.
@@ -16,6 +18,7 @@ pub type Problem =
   | lost(Mark)
   | backwards(Int)     // This pair closes before it opens.
   | crossed(Int, Int)  // The second pair opens inside the first, and closes outside it.
+  | blank              // There's no single placeholder, and no character but whitespace.
 
 pub Problem is Shown {
   fn text(self) -> Text {
@@ -26,13 +29,16 @@ pub Problem is Shown {
       :lost(mark) => "{mark} is missing"
       :backwards(number) => "{Mark.close(number)} comes before {Mark.open(number)}"
       :crossed(outer, inner) => "the pairs {Mark.open(outer)} and {Mark.open(inner)} cross"
+      :blank => "the rewrite is blank"
     }
   }
 }
 
 pub spec fn is_sound(text: Str, placeholders: [Placeholder]) -> Bool {
   symbols = meaning(text.bytes)
-  not has_stray(symbols) and is_acceptable(marks_among(symbols), placeholders)
+  not has_stray(symbols)
+    and is_acceptable(marks_among(symbols), placeholders)
+    and holds_something(symbols)
 }
 
 // Placeholder number n is at index n - 1, here and below.
@@ -119,13 +125,14 @@ pub spec fn has_problem(text: Str, placeholders: [Placeholder], problem: Problem
   symbols = meaning(text.bytes)
   match problem {
     :stray_brace(offset) => symbols.last() == Symbol.stray(text.size - offset)
+    :blank => not has_stray(symbols) and not holds_something(symbols)
     else => is_true_of(problem, marks_among(symbols), placeholders)
   }
 }
 
 pub spec fn is_true_of(problem: Problem, marks: [Mark], placeholders: [Placeholder]) -> Bool {
   match problem {
-    :stray_brace(_) => false
+    :stray_brace(_) | :blank => false
     :invented(mark) => marks.has(mark) and not invents_nothing([mark], placeholders)
     :repeated(mark) => marks.count_of(mark) > 1
     :lost(mark) => not marks.has(mark) and invents_nothing([mark], placeholders) and match mark {
@@ -152,9 +159,14 @@ pub fn checked_pieces(text: Str, placeholders: [Placeholder]) -> List<Piece> fai
   }
 
   claim if fails problem { has_problem(text, placeholders, problem) }
+  claim if text.is_blank() { fails :blank }
+
+  // This comes first, so that "not translated yet" is never reported as a lost placeholder.
+  if text.is_blank() { fail :blank }
 
   pieces = notation.read(text) catch stray { fail :stray_brace(stray.offset) }
   check(marks_in(pieces), placeholders)
+  if not holding.has_something(pieces) { fail :blank }
   pieces
 }
 

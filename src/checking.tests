@@ -39,6 +39,19 @@ test "a damaged placeholder is refused, even an optional one" {
   expect check_text(`{1}{/1}{3/}{ 2}{/ 2}`) fails :stray_brace(11)
 }
 
+test "whitespace is blank, whatever it loses" {
+  expect check_text(each("", " ", "\t\r\n", "\u{a0}", "\u{200b}", "\u{3000}\u{feff}")) fails :blank
+}
+
+test "a pair's marks don't keep a text from being blank" {
+  text = each(`{1}{/1}`, `{1} {2}{/2}{/1} `, "\{1}\u{a0}\{/1}\u{200b}")
+  expect checked_pieces(text, [:optional_pair, :optional_pair]) fails :blank
+}
+
+test "any character but whitespace keeps a text from being blank" {
+  expect checked_pieces(each(`{{`, `}}`, " . ", "\u{a0}é", "\u{ad}", "\u{200e}"), []) succeeds
+}
+
 fn message(problem: Problem) -> Text { "{problem}" }
 
 test message {
@@ -48,4 +61,5 @@ test message {
   :lost(:close(2))      => `{/2} is missing`
   :backwards(1)         => `{/1} comes before {1}`
   :crossed(1, 2)        => `the pairs {1} and {2} cross`
+  :blank                => "the rewrite is blank"
 }

@@ -44,6 +44,7 @@ pub spec fn is_due(outcome: Outcome, segment: Segment, texts: [Text]) -> Bool {
     :kept(:rejected(problem)) => is_new
       and not checking.is_sound(texts[0], segment.placeholders)
       and checking.has_problem(texts[0], segment.placeholders, problem)
+      and (problem == :blank or not texts[0].is_blank())
     :changed(pieces) => is_new
       and checking.is_sound(texts[0], segment.placeholders)
       and grammar.symbols_in(pieces) == grammar.meaning(texts[0].bytes)

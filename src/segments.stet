@@ -42,6 +42,7 @@ pub fn Segment.rewritten(self, take text: Text) -> Rewrite {
 pub fn Segment.problem_with(self, text: Str) -> Problem? {
   claim (result is none) == checking.is_sound(text, @placeholders)
   claim if result is some(problem) { checking.has_problem(text, @placeholders, problem) }
+  claim if text.is_blank() { result == :blank }
 
   _ = checking.checked_pieces(text, @placeholders) catch problem { return problem }
   none

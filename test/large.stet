@@ -54,7 +54,8 @@ fn check_nested_rewrite(pair_count: Size) {
   extraction = passages.extract(document, role_of)
   opens = List.filled_by(pair_count, index => "\{{index + 1}}")
   closes = List.filled_by(pair_count, index => "\{/{pair_count - index}}")
-  rebuilt = extraction.rebuild([extraction.segments[0].rewritten((opens + closes).join(""))])
+  text = opens.join("") + "word" + closes.join("")
+  rebuilt = extraction.rebuild([extraction.segments[0].rewritten(text)])
   if not rebuilt.kept.is_empty() { panic("the nested rewrite was rejected") }
   if rebuilt.document.children.size != 1 { panic("the pairs weren't nested") }
 }

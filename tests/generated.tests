@@ -10,7 +10,25 @@ fn role_of(tag: Tag) -> Role { tag.role }
 
 fn is_protected(tag: Tag) -> Bool { tag.role is :protected_inline | :protected_block }
 
-const wordings: List<Text> = ["", " ", "\n", "a", "b c", "é", `{`, `}`, "1", "/", `{1/}`, `{/2}`]
+const wordings: List<Text> = [
+  "",
+  " ",
+  "\n",
+  "\u{a0}\u{200b}",
+  "a",
+  "b c",
+  "é",
+  `{`,
+  `}`,
+  "1",
+  "/",
+  `{1/}`,
+  `{/2}`,
+]
+
+fn is_whitespace(text: Str) -> Bool {
+  text.char_list().all(c => c is ' ' | '\n' | '\u{a0}' | '\u{200b}')
+}
 
 fn random_words(edit rng: Rng) -> Text { wordings[rng.below(wordings.size)] }
 
@@ -119,7 +137,7 @@ fn Model.edited(edit self, original: [Token]) -> List<Token> {
     if tokens.is_empty() { break }
     at = @rng.below(tokens.size)
     token = copy tokens[at]
-    match @rng.below(13) {
+    match @rng.below(15) {
       0 => _ = tokens.remove(at)
       1 => tokens.push(token)
       2 => if token is :start(element) { tokens[at] = :whole(element) }
@@ -129,6 +147,8 @@ fn Model.edited(edit self, original: [Token]) -> List<Token> {
       }
       6 | 7 => tokens.insert(at, :words(random_words(edit @rng)))
       8 => tokens.insert(at, :damaged)
+      9 => tokens.retain(other => other is not :words(words) or is_whitespace(words))
+      10 => tokens = [:words(random_words(edit @rng))]
       else => tokens.swap(at, @rng.below(tokens.size))
     }
   }
@@ -136,7 +156,13 @@ fn Model.edited(edit self, original: [Token]) -> List<Token> {
   tokens
 }
 
+fn holds_something(tokens: [Token]) -> Bool {
+  tokens.any(token => token is :whole(_) or (token is :words(words) and not is_whitespace(words)))
+}
+
 fn is_sound(tokens: [Token], original: [Token]) -> Bool {
+  if not holds_something(tokens) { return false }
+
   var marks = tokens.filter(token => token is not :words(_))
   for mark in marks {
     if not original.has(mark) or marks.count(other => other == mark) > 1 { return false }
@@ -161,6 +187,7 @@ fn is_sound(tokens: [Token], original: [Token]) -> Bool {
 }
 
 fn problems_of(tokens: [Token], original: [Token]) -> List<Problem> {
+  if is_whitespace(written(tokens, original)) { return [:blank] }
   if tokens.find(:damaged) is some(at) {
     return [:stray_brace(written(tokens[..at], original).size)]
   }
@@ -168,6 +195,7 @@ fn problems_of(tokens: [Token], original: [Token]) -> List<Problem> {
   marks = marks_of(tokens, original)
   offered = marks_of(original, original)
   var problems = List<Problem>()
+  if not holds_something(tokens) { problems.push(:blank) }
   for at, mark in marks {
     if not offered.has(mark) { problems.push(:invented(mark)) }
     if marks[..at].has(mark) { problems.push(:repeated(mark)) }
@@ -259,7 +287,7 @@ fn Model.rewrite(edit self, segment: Segment, original: [Token]) -> List<Token> 
 
 fn Model.run(edit self, nodes: [Node<Tag>], anchor: Anchor?) -> List<Node<Tag>> {
   original = tokens_of(nodes)
-  is_passage = original.any(token => token is :words(words) and words.trim() != "")
+  is_passage = original.any(token => token is :words(words) and not is_whitespace(words))
   id = @segments.size
   var tokens = copy original
   if is_passage {

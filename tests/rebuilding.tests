@@ -1,11 +1,25 @@
 import json
-import passages { Element, Kept, Rebuilt, Rewrite, element }
+import passages { Element, Kept, Problem, Rebuilt, Rewrite, element }
 import ./markup { extracted, parse, role_of }
 
 // Rebuilds with these texts for the first segments.
 fn rebuilt(source: Str, texts: [Str]) -> Rebuilt<Text> {
   extraction = extracted(source)
   extraction.rebuild(List.filled_by(texts.size, id => extraction.segments[id].rewritten(texts[id])))
+}
+
+// The first segment is rejected for this problem, both ahead of time and when it's returned.
+fn expect_rejected(source: Str, text: Str, problem: Problem) {
+  expect extracted(source).segments[0].problem_with(text) == problem
+  result = rebuilt(source, [text])
+  expect result.document == parse(source)
+  expect result.kept == [Kept { id: 0, reason: :rejected(problem) }]
+}
+
+fn expect_accepted(source: Str, text: Str, expected: Str) {
+  expect extracted(source).segments[0].problem_with(text) is none
+  result = rebuilt(source, [text])
+  expect result.document == parse(expected) and result.kept == []
 }
 
 test "markup follows its placeholders when they move" {
@@ -71,8 +85,32 @@ test "doubled braces come back as words" {
   expect rebuilt("Hi", [`{{1/}} <b>`]).document == parse(`{1/} <b>`)
 }
 
-test "a blank rewrite deletes the words, unless that loses a placeholder" {
-  expect rebuilt("p[One]p[Two code[x]]", ["", ""]).document == parse("p[]p[Two code[x]]")
+test "a blank rewrite is rejected alone" {
+  blank = each("", " ", "\u{a0}", "\u{200b}", "\n", " \u{a0}\u{200b}\n")
+  result = rebuilt("p[Do not drink.]p[Keep cool.]", [blank, "Tenir au frais."])
+  expect result.document == parse("p[Do not drink.]p[Tenir au frais.]")
+  expect result.kept == [Kept { id: 0, reason: :rejected(:blank) }]
+}
+
+test "an empty text is reported as blank, and not for what it loses" {
+  expect_rejected(each("p[Read |a[the terms].]", "p[Two code[x]]"), "", :blank)
+}
+
+test "a doubled brace or a single placeholder alone isn't blank" {
+  expect_accepted("p[Do not drink.]", `{{`, `p[{]`)
+  expect_accepted("p[The |code[x]]", `{1/}`, "p[code[x]]")
+}
+
+test "an optional pair may come back empty, but not as the whole text" {
+  expect_accepted("p[Be |em[very] careful]", `Attention{1}{/1}`, "p[Attention|em[]]")
+  expect_rejected("p[Be |em[very] careful]", `{1} {/1}`, :blank)
+}
+
+test "a blank rewrite conflicts with a different one" {
+  extraction = extracted("Hi")
+  segment = extraction.segments[0]
+  result = extraction.rebuild([segment.rewritten(""), segment.rewritten(each("Salut", " "))])
+  expect result.document == parse("Hi") and result.kept == [Kept { id: 0, reason: :conflicting }]
 }
 
 test "a rewrite doesn't land on different words after the document is edited" {
@@ -100,7 +138,7 @@ test "rewrites can be read from JSON" {
   expect extracted("Hi").rebuild(returned).document == parse("Salut")
 }
 
-test "a rewrite's JSON needs every field, so that a missing text can't blank its passage" {
+test "a rewrite's JSON needs every field" {
   partial = each(
     `{"id":0,"source":"Hi"}`,
     `{"id":0,"source":"Hi","text":null}`,
