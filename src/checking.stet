@@ -1,9 +1,9 @@
-// Decides whether a rewrite can stand for its segment: its marks have to fit the markup, and it has
-// to hold something.
+// Decides whether a rewrite can stand for its segment: its marks have to fit the markup, and it
+// can't leave the passage or a required pair with nothing in it.
 
 import json { Json }
 import ./grammar { Symbol, has_stray, marks_among, meaning, symbols_in }
-import ./holding { holds_something }
+import ./holding { holds_something, inside }
 import ./notation { Mark, Piece }
 
 // What a number in a segment stands for. Only an optional pair may be left out of a rewrite.
@@ -16,9 +16,10 @@ pub type Problem =
   | invented(Mark)
   | repeated(Mark)
   | lost(Mark)
-  | backwards(Int)     // This pair closes before it opens.
+  | backwards(Int)  // This pair closes before it opens.
   | crossed(Int, Int)  // The second pair opens inside the first, and closes outside it.
-  | blank              // There's no single placeholder, and no character but whitespace.
+  | blank  // There's no single placeholder, and no character but whitespace.
+  | emptied(Int)  // This required pair held something when it was sent out, and now holds nothing.
 
 pub Problem is Shown {
   fn text(self) -> Text {
@@ -30,15 +31,31 @@ pub Problem is Shown {
       :backwards(number) => "{Mark.close(number)} comes before {Mark.open(number)}"
       :crossed(outer, inner) => "the pairs {Mark.open(outer)} and {Mark.open(inner)} cross"
       :blank => "the rewrite is blank"
+      :emptied(number) => "the pair {Mark.open(number)} has nothing left in it"
     }
   }
 }
 
-pub spec fn is_sound(text: Str, placeholders: [Placeholder]) -> Bool {
+// `source` is the text that was sent out, here and below.
+pub spec fn is_sound(text: Str, source: Str, placeholders: [Placeholder]) -> Bool {
   symbols = meaning(text.bytes)
   not has_stray(symbols)
     and is_acceptable(marks_among(symbols), placeholders)
     and holds_something(symbols)
+    and every number in 1..=placeholders.size { not empties(number, symbols, source, placeholders) }
+}
+
+pub spec fn empties(
+  number: Int,
+  symbols: [Symbol],
+  source: Str,
+  placeholders: [Placeholder],
+) -> Bool {
+  sent = meaning(source.bytes)
+  placeholders.get(number - 1) is some(:pair)
+    and not has_stray(sent)
+    and holds_something(inside(number, sent))
+    and not holds_something(inside(number, symbols))
 }
 
 // Placeholder number n is at index n - 1, here and below.
@@ -121,18 +138,25 @@ pub spec fn is_safe(pieces: [Piece], placeholders: [Placeholder]) -> Bool {
   placeholders.size <= Size.max_items() and is_acceptable(marks, placeholders) and is_nested(marks)
 }
 
-pub spec fn has_problem(text: Str, placeholders: [Placeholder], problem: Problem) -> Bool {
+pub spec fn has_problem(
+  text: Str,
+  source: Str,
+  placeholders: [Placeholder],
+  problem: Problem,
+) -> Bool {
   symbols = meaning(text.bytes)
   match problem {
     :stray_brace(offset) => symbols.last() == Symbol.stray(text.size - offset)
     :blank => not has_stray(symbols) and not holds_something(symbols)
+    :emptied(number) => comes_before(marks_among(symbols), :open(number), :close(number))
+      and empties(number, symbols, source, placeholders)
     else => is_true_of(problem, marks_among(symbols), placeholders)
   }
 }
 
 pub spec fn is_true_of(problem: Problem, marks: [Mark], placeholders: [Placeholder]) -> Bool {
   match problem {
-    :stray_brace(_) | :blank => false
+    :stray_brace(_) | :blank | :emptied(_) => false
     :invented(mark) => marks.has(mark) and not invents_nothing([mark], placeholders)
     :repeated(mark) => marks.count_of(mark) > 1
     :lost(mark) => not marks.has(mark) and invents_nothing([mark], placeholders) and match mark {
@@ -152,13 +176,14 @@ pub spec fn comes_before(marks: [Mark], first: Mark, second: Mark) -> Bool {
 }
 
 // Reads a rewrite, and fails unless it's safe to put in the document.
-pub fn checked_pieces(text: Str, placeholders: [Placeholder]) -> List<Piece> fails Problem {
-  claim succeeds == is_sound(text, placeholders)
+pub fn checked_pieces(text: Str, source: Str, placeholders: [Placeholder]) -> List<Piece>
+    fails Problem {
+  claim succeeds == is_sound(text, source, placeholders)
   claim if succeeds {
     symbols_in(result) == meaning(text.bytes) and is_safe(result, placeholders)
   }
 
-  claim if fails problem { has_problem(text, placeholders, problem) }
+  claim if fails problem { has_problem(text, source, placeholders, problem) }
   claim if text.is_blank() { fails :blank }
 
   // This comes first, so that "not translated yet" is never reported as a lost placeholder.
@@ -167,7 +192,31 @@ pub fn checked_pieces(text: Str, placeholders: [Placeholder]) -> List<Piece> fai
   pieces = notation.read(text) catch stray { fail :stray_brace(stray.offset) }
   check(marks_in(pieces), placeholders)
   if not holding.has_something(pieces) { fail :blank }
+  if emptied_pair(pieces, source, placeholders) is some(number) { fail :emptied(number) }
   pieces
+}
+
+fn emptied_pair(pieces: [Piece], source: Str, placeholders: [Placeholder]) -> Int? {
+  spec symbols = symbols_in(pieces)
+
+  claim match result {
+    some(number) => empties(number, symbols, source, placeholders)
+    none => every number in 1..=placeholders.size {
+      not empties(number, symbols, source, placeholders)
+    }
+  }
+
+  if not placeholders.has(:pair) { return none }
+  is_filled = holding.filled_pairs(pieces, placeholders.size)
+
+  // Only a segment that `extract` didn't make can be unreadable, and then it has no pair to empty.
+  sent = notation.read(source) catch _ { return none }
+  was_filled = holding.filled_pairs(sent, placeholders.size)
+  for i, placeholder in placeholders {
+    if placeholder == :pair and was_filled[i] and not is_filled[i] { return i + 1 }
+  }
+
+  none
 }
 
 fn marks_in(pieces: [Piece]) -> List<Mark> {

@@ -1,5 +1,7 @@
-// Checks a rewrite of `{1}…{/1} {2}…{/2} {3/}`, in which the second pair is optional.
-fn check_text(text: Str) { _ = checked_pieces(text, [:pair, :optional_pair, :single]) }
+// Checks a rewrite of a text whose first pair may stay empty, and whose second pair is optional.
+fn check_text(text: Str) {
+  _ = checked_pieces(text, `{1} {/1}a{2}b{/2}{3/}`, [:pair, :optional_pair, :single])
+}
 
 test "placeholders may be reordered and nested, and an optional pair left out" {
   text = each(
@@ -45,11 +47,21 @@ test "whitespace is blank, whatever it loses" {
 
 test "a pair's marks don't keep a text from being blank" {
   text = each(`{1}{/1}`, `{1} {2}{/2}{/1} `, "\{1}\u{a0}\{/1}\u{200b}")
-  expect checked_pieces(text, [:optional_pair, :optional_pair]) fails :blank
+  expect checked_pieces(text, `{1}a{/1}{2}b{/2}`, [:optional_pair, :optional_pair]) fails :blank
 }
 
 test "any character but whitespace keeps a text from being blank" {
-  expect checked_pieces(each(`{{`, `}}`, " . ", "\u{a0}é", "\u{ad}", "\u{200e}"), []) succeeds
+  expect checked_pieces(each(`{{`, `}}`, " . ", "\u{a0}é", "\u{ad}", "\u{200e}"), "Hi", []) succeeds
+}
+
+fn check_links(text: Str) {
+  _ = checked_pieces(text, `{1}a{/1} {2}b{/2}`, [:pair, :pair])
+}
+
+test "what's in an inner pair fills the outer one too, but not the other way round" {
+  expect check_links(each(`{1}{2}x{/2}{/1}`, `{2}{1}x{/1}{/2}`, `{1}{{{/1}{2}}}{/2}`)) succeeds
+  expect check_links(`{1}x{2}{/2}y{/1}`) fails :emptied(2)
+  expect check_links("\{2}x\{1}\u{a0}\u{200b}\{/1}\{/2}") fails :emptied(1)
 }
 
 fn message(problem: Problem) -> Text { "{problem}" }
@@ -62,4 +74,5 @@ test message {
   :backwards(1)         => `{/1} comes before {1}`
   :crossed(1, 2)        => `the pairs {1} and {2} cross`
   :blank                => "the rewrite is blank"
+  :emptied(2)           => `the pair {2} has nothing left in it`
 }

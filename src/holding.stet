@@ -1,7 +1,7 @@
 // Whether a stretch of a segment's text holds something for a reader to see.
 
 import ./grammar { Symbol, marks_among, symbols_in }
-import ./notation { Piece }
+import ./notation { Mark, Piece }
 
 // There's a single placeholder, or a character that isn't whitespace. A pair's marks don't count.
 pub spec fn holds_something(symbols: [Symbol]) -> Bool {
@@ -13,10 +13,42 @@ pub spec fn bytes_among(symbols: [Symbol]) -> [u8] {
   symbols.filter_map(symbol => if symbol is :byte(byte) { byte } else { none })
 }
 
+// What's between the two ends of a pair, at any depth. It's empty if there's no such pair.
+pub spec fn inside(number: Int, symbols: [Symbol]) -> [Symbol] {
+  start = symbols.find_where(symbol => symbol is :mark(:open(n)) and n == number) else return []
+  end = symbols.find_where(symbol => symbol is :mark(:close(n)) and n == number) else return []
+  if start < end { symbols[start + 1..end] } else { [] }
+}
+
 pub fn has_something(pieces: [Piece]) -> Bool {
   claim result == holds_something(symbols_in(pieces))
 
   pieces.any(piece => is_something(piece))
+}
+
+// Says of each of the numbers from 1 to `count` whether it's a pair that holds something. This
+// takes one pass, however deeply the pairs nest.
+pub fn filled_pairs(pieces: [Piece], count: Size) -> List<Bool> {
+  claim result.size == count
+  claim every i, is_filled in result {
+    is_filled == holds_something(inside(i + 1, symbols_in(pieces)))
+  }
+
+  // A pair holds something if more has been seen at its end than at its start.
+  var seen = 0, seen_at = Map<Mark, Int>()
+  for piece in pieces {
+    if is_something(piece) {
+      seen += 1
+    } else if piece is :mark(mark) {
+      _ = seen_at.get_or_insert(mark, seen)
+    }
+  }
+
+  List.filled_by(count, i => {
+    seen_at.get(:open(i + 1)) is some(start)
+      and seen_at.get(:close(i + 1)) is some(end)
+      and start < end
+  })
 }
 
 fn is_something(piece: Piece) -> Bool {

@@ -30,7 +30,8 @@ pub spec fn is_usable(id: Int, segment: Segment, rewrites: [Rewrite]) -> Bool {
   texts = texts_for(id, segment, rewrites)
   texts.size > 0
     and (every text in texts { text == texts[0] })
-    and (texts[0] == segment.text or checking.is_sound(texts[0], segment.placeholders))
+    and (texts[0] == segment.text
+      or checking.is_sound(texts[0], segment.text, segment.placeholders))
 }
 
 // Says whether this is the right outcome for a segment for which these texts were returned.
@@ -42,11 +43,11 @@ pub spec fn is_due(outcome: Outcome, segment: Segment, texts: [Text]) -> Bool {
     :kept(:conflicting) => texts.size > 0 and not is_agreed
     :unchanged => is_agreed and not is_new
     :kept(:rejected(problem)) => is_new
-      and not checking.is_sound(texts[0], segment.placeholders)
-      and checking.has_problem(texts[0], segment.placeholders, problem)
+      and not checking.is_sound(texts[0], segment.text, segment.placeholders)
+      and checking.has_problem(texts[0], segment.text, segment.placeholders, problem)
       and (problem == :blank or not texts[0].is_blank())
     :changed(pieces) => is_new
-      and checking.is_sound(texts[0], segment.placeholders)
+      and checking.is_sound(texts[0], segment.text, segment.placeholders)
       and grammar.symbols_in(pieces) == grammar.meaning(texts[0].bytes)
       and checking.is_safe(pieces, segment.placeholders)
   }
@@ -80,7 +81,7 @@ fn outcome(segment: Segment, texts: [Text]) -> Outcome {
   if texts.any(other => other != text) { return :kept(:conflicting) }
   if text == segment.text { return :unchanged }
 
-  pieces = checking.checked_pieces(text, segment.placeholders) catch problem {
+  pieces = checking.checked_pieces(text, segment.text, segment.placeholders) catch problem {
     return :kept(:rejected(problem))
   }
 

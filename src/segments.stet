@@ -40,11 +40,11 @@ pub fn Segment.rewritten(self, take text: Text) -> Rewrite {
 
 // Says why this text would be rejected, so that an editor can warn before it's sent back.
 pub fn Segment.problem_with(self, text: Str) -> Problem? {
-  claim (result is none) == checking.is_sound(text, @placeholders)
-  claim if result is some(problem) { checking.has_problem(text, @placeholders, problem) }
+  claim (result is none) == checking.is_sound(text, @text, @placeholders)
+  claim if result is some(problem) { checking.has_problem(text, @text, @placeholders, problem) }
   claim if text.is_blank() { result == :blank }
 
-  _ = checking.checked_pieces(text, @placeholders) catch problem { return problem }
+  _ = checking.checked_pieces(text, @text, @placeholders) catch problem { return problem }
   none
 }
 

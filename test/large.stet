@@ -58,6 +58,12 @@ fn check_nested_rewrite(pair_count: Size) {
   rebuilt = extraction.rebuild([extraction.segments[0].rewritten(text)])
   if not rebuilt.kept.is_empty() { panic("the nested rewrite was rejected") }
   if rebuilt.document.children.size != 1 { panic("the pairs weren't nested") }
+
+  // Only the innermost pair is left empty.
+  hollow = opens[..pair_count - 1].join("") + "word" + opens[pair_count - 1] + closes.join("")
+  if extraction.segments[0].problem_with(hollow) != :emptied(pair_count) {
+    panic("the emptied pair wasn't found")
+  }
 }
 
 fn main() {

@@ -137,7 +137,7 @@ fn Model.edited(edit self, original: [Token]) -> List<Token> {
     if tokens.is_empty() { break }
     at = @rng.below(tokens.size)
     token = copy tokens[at]
-    match @rng.below(15) {
+    match @rng.below(17) {
       0 => _ = tokens.remove(at)
       1 => tokens.push(token)
       2 => if token is :start(element) { tokens[at] = :whole(element) }
@@ -149,6 +149,9 @@ fn Model.edited(edit self, original: [Token]) -> List<Token> {
       8 => tokens.insert(at, :damaged)
       9 => tokens.retain(other => other is not :words(words) or is_whitespace(words))
       10 => tokens = [:words(random_words(edit @rng))]
+      11 | 12 => if token is :start(element) and tokens.find(:end(element)) is some(end) {
+        tokens.swap(min(at + 1, end), end)
+      }
       else => tokens.swap(at, @rng.below(tokens.size))
     }
   }
@@ -160,8 +163,23 @@ fn holds_something(tokens: [Token]) -> Bool {
   tokens.any(token => token is :whole(_) or (token is :words(words) and not is_whitespace(words)))
 }
 
+fn is_filled(pair: Element<Tag>, tokens: [Token]) -> Bool {
+  tokens.find(:start(pair)) is some(start)
+    and tokens.find(:end(pair)) is some(end)
+    and start < end
+    and holds_something(tokens[start..end])
+}
+
+// The required pairs that held something, and are still there but hold nothing.
+fn emptied_in(tokens: [Token], original: [Token]) -> List<Element<Tag>> {
+  tokens
+    .filter_map(token => if token is :start(pair) { copy pair } else { none })
+    .filter(pair => pair.tag.role == :inline and tokens.has(:end(pair)))
+    .filter(pair => is_filled(pair, original) and not is_filled(pair, tokens))
+}
+
 fn is_sound(tokens: [Token], original: [Token]) -> Bool {
-  if not holds_something(tokens) { return false }
+  if not holds_something(tokens) or not emptied_in(tokens, original).is_empty() { return false }
 
   var marks = tokens.filter(token => token is not :words(_))
   for mark in marks {
@@ -196,6 +214,7 @@ fn problems_of(tokens: [Token], original: [Token]) -> List<Problem> {
   offered = marks_of(original, original)
   var problems = List<Problem>()
   if not holds_something(tokens) { problems.push(:blank) }
+  for pair in emptied_in(tokens, original) { problems.push(:emptied(number_of(pair, original))) }
   for at, mark in marks {
     if not offered.has(mark) { problems.push(:invented(mark)) }
     if marks[..at].has(mark) { problems.push(:repeated(mark)) }

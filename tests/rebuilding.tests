@@ -1,5 +1,5 @@
 import json
-import passages { Element, Kept, Problem, Rebuilt, Rewrite, element }
+import passages { Element, Kept, Problem, Rebuilt, Rewrite, Segment, element }
 import ./markup { extracted, parse, role_of }
 
 // Rebuilds with these texts for the first segments.
@@ -40,7 +40,7 @@ test "leaving out an optional pair keeps what's required inside it" {
 }
 
 test "a rewrite may move what's in a pair out of it, or into another" {
-  expect rebuilt("See a[img[]]", [`Voir {1}{/1}{2/}`]).document == parse("Voir a[]img[]")
+  expect rebuilt("See a[img[]]", [`{1}Voir{/1}{2/}`]).document == parse("a[Voir]img[]")
   expect rebuilt("a[x|title[Tip]] b[y]", [`{1}x{/1} {3}y{2/}{/3}`]).document
     == parse("a[x] b[y|title[Tip]]")
 }
@@ -113,6 +113,44 @@ test "a blank rewrite conflicts with a different one" {
   expect result.document == parse("Hi") and result.kept == [Kept { id: 0, reason: :conflicting }]
 }
 
+test "a link can't come back with nothing in it" {
+  source = "p[Read |a[the terms].]"
+  expect extracted(source).segments[0].text == `Read {1}the terms{/1}.`
+  text = each(`Lisez les conditions{1}{/1}.`, `Lisez les{1} {/1}conditions.`)
+  expect_rejected(source, text, :emptied(1))
+}
+
+test "either words or a single placeholder fill a pair" {
+  source = "p[See |a[img[]|the map]]"
+  expect extracted(source).segments[0].text == `See {1}{2/}the map{/1}`
+  expect_accepted(source, `Voir la carte {1}{2/}{/1}`, "p[Voir la carte |a[img[]]]")
+  expect_accepted(source, `{2/} Voir {1}la carte{/1}`, "p[img[] Voir |a[la carte]]")
+  expect_rejected(source, `Voir la carte {2/}{1}{/1}`, :emptied(1))
+  expect_rejected("See a[img[]]", `Voir {1}{/1}{2/}`, :emptied(1))
+  expect_accepted("See a[this]br[]", `Voir {1}{2/}{/1}`, "Voir a[br[]]")
+}
+
+test "an empty pair doesn't fill the pair that it's in" {
+  source = "p[Go |a[em[home]]]"
+  expect extracted(source).segments[0].text == `Go {1}{2}home{/2}{/1}`
+  expect_rejected(source, `Rentrez {1}{2}{/2}{/1}`, :emptied(1))
+  expect_accepted(source, `Rentrez {2}{1}chez vous{/1}{/2}`, "p[Rentrez |em[a[chez vous]]]")
+}
+
+test "a required pair that held nothing may come back either way" {
+  source = "p[One|a[ ]two]"
+  expect extracted(source).segments[0].text == `One{1} {/1}two`
+  expect_accepted(source, `One{1} {/1}two`, source)
+  expect_accepted(source, `Un deux{1}{/1}`, "p[Un deux|a[]]")
+  expect_accepted(source, `Un {1}deux{/1}`, "p[Un |a[deux]]")
+}
+
+test "a sentence that empties a pair doesn't hold up its footnote" {
+  result = rebuilt("p[Read |a[this]note[Soon.]]", [`Lisez{1}{/1}{2/}`, "Bientôt."])
+  expect result.document == parse("p[Read |a[this]note[Bientôt.]]")
+  expect result.kept == [Kept { id: 0, reason: :rejected(:emptied(1)) }]
+}
+
 test "a rewrite doesn't land on different words after the document is edited" {
   rewrite = extracted("p[Pay]").segments[0].rewritten("Payer")
   result = extracted("p[Cancel]p[Pay]").rebuild([rewrite])
@@ -152,4 +190,18 @@ test "a rewrite can be checked before it's sent back" {
   segment = extracted("a[Hi]").segments[0]
   expect segment.problem_with(`{1}Salut{/1}`) is none
   expect segment.problem_with(`{1}Salut`) == :lost(:close(1))
+}
+
+test "a segment that was sent as JSON knows which of its pairs held something" {
+  segment =
+    json.decode<Segment>(`{"id":0,"text":"{1} {/1}{2}Hi{/2}","placeholders":["pair","pair"]}`)
+  expect segment.problem_with(`{1}{/1}{2}Salut{/2}`) is none
+  expect segment.problem_with(`{1}Salut{/1}{2}{/2}`) == :emptied(2)
+}
+
+test "a segment whose own text is damaged still checks a rewrite's placeholders" {
+  text = each(`{1}Hi{/1} {`, `{/1}Hi{1}`, `{1}Hi`, `{0}{9}Hi{/9}{/0}`)
+  segment = Segment { id: 0, text, placeholders: [:pair] }
+  expect segment.problem_with(`Salut{1}{/1}`) is none
+  expect segment.problem_with("Salut") == :lost(:open(1))
 }
