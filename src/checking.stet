@@ -187,7 +187,10 @@ pub fn checked_pieces(text: Str, source: Str, placeholders: [Placeholder]) -> Li
   claim if text.is_blank() { fails :blank }
 
   // This comes first, so that "not translated yet" is never reported as a lost placeholder.
-  if text.is_blank() { fail :blank }
+  if text.is_blank() {
+    proof holding.whitespace_holds_nothing(text)
+    fail :blank
+  }
 
   pieces = notation.read(text) catch stray { fail :stray_brace(stray.offset) }
   check(marks_in(pieces), placeholders)

@@ -1,6 +1,8 @@
 // Whether a stretch of a segment's text holds something for a reader to see.
 
-import ./grammar { Symbol, marks_among, symbols_in }
+part proofs/holding
+
+import ./grammar { Symbol, as_words, marks_among, symbols_in }
 import ./notation { Mark, Piece }
 
 // There's a single placeholder, or a character that isn't whitespace. A pair's marks don't count.
@@ -15,14 +17,16 @@ pub spec fn bytes_among(symbols: [Symbol]) -> [u8] {
 
 // What's between the two ends of a pair, at any depth. It's empty if there's no such pair.
 pub spec fn inside(number: Int, symbols: [Symbol]) -> [Symbol] {
-  start = symbols.find_where(symbol => symbol is :mark(:open(n)) and n == number) else return []
-  end = symbols.find_where(symbol => symbol is :mark(:close(n)) and n == number) else return []
+  if not (1 <= number <= Int.max_value()) { return [] }
+  start = symbols.find(:mark(:open(number))) else return []
+  end = symbols.find(:mark(:close(number))) else return []
   if start < end { symbols[start + 1..end] } else { [] }
 }
 
 pub fn has_something(pieces: [Piece]) -> Bool {
   claim result == holds_something(symbols_in(pieces))
 
+  proof holding_goes_by_pieces(pieces)
   pieces.any(piece => is_something(piece))
 }
 
@@ -36,12 +40,26 @@ pub fn filled_pairs(pieces: [Piece], count: Size) -> List<Bool> {
 
   // A pair holds something if more has been seen at its end than at its start.
   var seen = 0, seen_at = Map<Mark, Int>()
-  for piece in pieces {
+  for at, piece in pieces {
+    invariant seen == pieces[..at].count(done => is_something(done))
+    invariant every mark: Mark {
+      if mark is not :single(_) { seen_at.get(mark) == seen_before(mark, pieces[..at]) }
+    }
+
     if is_something(piece) {
       seen += 1
     } else if piece is :mark(mark) {
       _ = seen_at.get_or_insert(mark, seen)
     }
+  }
+
+  prove every number in 1..=count {
+    holds_something(inside(number, symbols_in(pieces)))
+      == (seen_at.get(:open(number)) is some(start)
+        and seen_at.get(:close(number)) is some(end)
+        and start < end)
+  } by {
+    holding_goes_by_counts(number, pieces)
   }
 
   List.filled_by(count, i => {
