@@ -106,7 +106,7 @@ pub fn Extraction.rebuild<Tag: Owned + Copy>(self, returned: [Rewrite]) -> Rebui
     not @segments.any(segment => segment.id == rewrite.id and segment.text == rewrite.source)
   })
 
-  claim if every rewrite in returned { rewrite.text == rewrite.source } {
+  claim if every rewrite in returned { rewrite.text == rewrite.source or rewrite.text.is_blank() } {
     identical(Node<Tag>.element(result.document), outline.original(@root))
   }
 

@@ -27,6 +27,14 @@ pub fn return_unchanged(document: Element<Tag>) -> Rebuilt<Tag> {
   extraction.rebuild(returned)
 }
 
+// A file in which nothing has been translated yet deletes nothing.
+pub fn return_untranslated(document: Element<Tag>, returned: [Rewrite]) -> Rebuilt<Tag> {
+  require every rewrite in returned { rewrite.text.is_blank() }
+  claim result.document == document
+
+  passages.extract(document, role_of).rebuild(returned)
+}
+
 spec fn is_protected(tag: Tag) -> Bool { tag.role is :protected_inline | :protected_block }
 
 // Whatever comes back, no protected element is changed, lost, doubled or made up.

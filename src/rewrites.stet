@@ -47,6 +47,7 @@ pub spec fn is_due(outcome: Outcome, segment: Segment, texts: [Text]) -> Bool {
       and checking.has_problem(texts[0], segment.text, segment.placeholders, problem)
       and (problem == :blank or not texts[0].is_blank())
     :changed(pieces) => is_new
+      and not texts[0].is_blank()
       and checking.is_sound(texts[0], segment.text, segment.placeholders)
       and grammar.symbols_in(pieces) == grammar.meaning(texts[0].bytes)
       and checking.is_safe(pieces, segment.placeholders)

@@ -447,3 +447,38 @@ test "protected content survives whatever comes back" (seed: Int) {
   result = extraction.rebuild(extraction.segments.map(segment => mangled(segment, edit rng)))
   expect protected_in(result.document) == protected_in(document)
 }
+
+fn elements_in(element: Element<Tag>) -> List<Element<Tag>> {
+  var found: List<Element<Tag>> = [element]
+  for child in element.children {
+    if child is :element(inner) { found.append(elements_in(inner)) }
+  }
+
+  found
+}
+
+// `pairs` has the serial numbers of the original's pairs, since an emptied one looks like an image.
+fn shows_something(element: Element<Tag>, pairs: [Int]) -> Bool {
+  element.children.any(child => match child {
+    :text(text) => not is_whitespace(text)
+    :element(inner) => not pairs.has(inner.tag.serial) or shows_something(inner, pairs)
+  })
+}
+
+// This judges the two trees alone, and takes only the rewrites from the model.
+test "no element but an optional one is left with nothing in it" (seed: Int) {
+  for offset in 0..10 {
+    var model = Model { rng: random.new(seed +% offset) }
+    document = random_document(edit model.rng)
+    _ = model.element(document, none)
+
+    before = elements_in(document)
+    after = elements_in(passages.extract(document, role_of).rebuild(model.rewrites).document)
+    pairs = before.filter(is_pair).map(pair => pair.tag.serial)
+    for element in before {
+      if element.tag.role != :optional_inline and shows_something(element, pairs) {
+        expect after.any(other => other.tag == element.tag and shows_something(other, pairs))
+      }
+    }
+  }
+}
