@@ -10,7 +10,6 @@ proof fn words_are_their_bytes(bytes: [u8]) {
   if bytes.last() is some(last) {
     earlier = bytes[..bytes.size - 1]
     words_are_their_bytes(earlier)
-    prove as_words(bytes) == as_words(earlier) + [Symbol.byte(last)]
   }
 }
 
@@ -20,10 +19,7 @@ proof fn whitespace_has_no_braces(text: [u8]) {
   claim every i in 0..text.size { text[i] != '{' and text[i] != '}' }
 
   if text.size > 0 {
-    utf8_rest(text)
     rest = text[utf8_width(text[0])..]
-    prove utf8_chars(text) == [utf8_point(text, 0)] + utf8_chars(rest)
-    prove is_blank_char(utf8_chars(text)[0])
     whitespace_has_no_braces(rest)
   }
 }
@@ -37,7 +33,6 @@ pub proof fn whitespace_holds_nothing(text: Str) {
 
   whitespace_has_no_braces(text.bytes)
   grammar.plain_bytes_are_words(text.bytes, text.size)
-  prove symbols == as_words(text.bytes)
   words_are_their_bytes(text.bytes)
 }
 
@@ -53,8 +48,6 @@ proof fn holding_goes_by_pieces(pieces: [Piece]) {
     own = symbols_in([last])
     holding_goes_by_pieces(earlier)
     piece_holds(last)
-    prove pieces == earlier + [last]
-    prove symbols_in(pieces) == before + own
     holding_joins(before, own)
   }
 }
@@ -63,17 +56,7 @@ proof fn piece_holds(piece: Piece) {
   claim is_utf8(bytes_among(symbols_in([piece])))
   claim holds_something(symbols_in([piece])) == is_something(piece)
 
-  match piece {
-    :words(words) => {
-      prove symbols_in([piece]) == as_words(words.bytes)
-      words_are_their_bytes(words.bytes)
-    }
-    :mark(mark) => {
-      prove symbols_in([piece]) == [Symbol.mark(mark)]
-      prove bytes_among(symbols_in([piece])) == []
-      prove marks_among(symbols_in([piece])) == [mark]
-    }
-  }
+  if piece is :words(words) { words_are_their_bytes(words.bytes) }
 }
 
 proof fn holding_joins(first: [Symbol], second: [Symbol]) {
@@ -81,11 +64,7 @@ proof fn holding_joins(first: [Symbol], second: [Symbol]) {
   claim is_utf8(bytes_among(first + second))
   claim holds_something(first + second) == (holds_something(first) or holds_something(second))
 
-  prove bytes_among(first + second) == bytes_among(first) + bytes_among(second)
-  prove marks_among(first + second) == marks_among(first) + marks_among(second)
-
   utf8_join(bytes_among(first), bytes_among(second))
-  utf8_chars_join(bytes_among(first), bytes_among(second))
 }
 
 // How many pieces that are something come before a mark, where it's first used.
@@ -101,21 +80,9 @@ proof fn mark_is_found(mark: Mark, pieces: [Piece]) {
   }
 
   if pieces.find(:mark(mark)) is some(at) {
-    mark_is_absent(mark, pieces[..at])
     prove symbols_in(pieces)
       == symbols_in(pieces[..at]) + [Symbol.mark(mark)] + symbols_in(pieces[at + 1..])
-    prove symbols_in(pieces)[symbols_in(pieces[..at]).size] == Symbol.mark(mark)
-  } else {
-    mark_is_absent(mark, pieces)
   }
-}
-
-proof fn mark_is_absent(mark: Mark, pieces: [Piece]) {
-  require not pieces.has(:mark(mark))
-  decreases pieces.size
-  claim not symbols_in(pieces).has(Symbol.mark(mark))
-
-  if pieces.size > 0 { mark_is_absent(mark, pieces[..pieces.size - 1]) }
 }
 
 proof fn holding_goes_by_counts(number: Int, pieces: [Piece]) {
@@ -132,20 +99,11 @@ proof fn holding_goes_by_counts(number: Int, pieces: [Piece]) {
       and pieces.find(:mark(:close(number))) is some(end) {
     if start < end {
       between = pieces[start + 1..end]
-      prove pieces[..end] == pieces[..start] + [pieces[start]] + between
-      prove symbols_in(pieces[..end])
-        == symbols_in(pieces[..start]) + [Symbol.mark(:open(number))] + symbols_in(between)
-      prove symbols == symbols_in(pieces[..end]) + symbols_in(pieces[end..])
       prove inside(number, symbols) == symbols_in(between)
       holding_goes_by_pieces(between)
       prove pieces[..end].count(piece => is_something(piece))
         == pieces[..start].count(piece => is_something(piece))
           + between.count(piece => is_something(piece))
-    } else {
-      prove pieces[..start] == pieces[..end] + pieces[end..start]
-      prove inside(number, symbols) == []
     }
-  } else {
-    prove inside(number, symbols) == []
   }
 }
