@@ -37,7 +37,7 @@ as a name with attributes, and is never shown or changed. Your function gives ea
 |-|-|-|-|
 | `block` | a paragraph | the end of the passage | makes its own segments |
 | `inline` | a link | a pair, `{1}…{/1}` | is part of the passage |
-| `optional_inline` | emphasis | a pair that a rewrite may leave out | is part of the passage |
+| `optional_inline` | emphasis | a pair that a rewrite may leave out or empty | is part of the passage |
 | `embedded` | a footnote, an image | a single placeholder, `{1/}` | makes its own segments |
 | `protected_inline` | a command's name | a single placeholder | is never shown or changed |
 | `protected_block` | a code listing | the end of the passage | is never shown or changed |
@@ -60,6 +60,20 @@ same text, such as another cell that says "Yes", and that isn't reported.
 
 A rewrite may reorder and nest its placeholders freely. It's rejected if it loses a required one,
 invents or repeats one, crosses two pairs, closes a pair before opening it, or has a stray brace.
+
+It's also rejected if it leaves nothing to see. A stretch of text *holds something* if, at any
+depth, it has a single placeholder or a character that isn't whitespace. No-break and zero-width
+spaces are whitespace, and a pair's own two marks count for nothing.
+
+- `blank`: the whole text holds nothing. One that's empty or all whitespace is always reported as
+  this, even if it loses placeholders, so you can tell "not translated yet" from a mistake. To
+  delete a passage, delete it in the document. A rewrite can't do that.
+- `emptied(n)`: required pair n held something when it was sent out, and now holds nothing, as in
+  `Lisez{1}{/1}` for `Read {1}this{/1}`. An optional pair may come back empty.
+
+The package can't tell a line break from an image, so either one fills a pair. So does any other
+single placeholder, such as a footnote or a link's `title`.
+
 `segment.problem_with(text)` checks a text ahead of time. A bad rewrite doesn't make `rebuild` fail.
 It returns:
 
@@ -80,7 +94,9 @@ Proved, for every document and whatever rewrites come back:
   all that's inside it, exactly as many times as it was in the document.
 - There's a segment for each passage, in document order, with that passage's words and placeholders.
   Its text reads back as those, so words that look like a placeholder stay words.
-- A new text is accepted exactly when it breaks none of the rules above.
+- A new text is accepted exactly when it breaks none of the rules above, so never when it's blank or
+  empties a required pair. If it's empty or all whitespace, its fault is given as `blank`.
+- If every text that comes back is empty or all whitespace, the rebuilt tree is an equal one.
 - Whether a segment is accepted depends only on its own rewrites. It's listed in `kept`, once and in
   order, exactly when it isn't, and the reason given is true of it. `unmatched` has exactly the
   rewrites whose id and source fit no segment.
@@ -101,6 +117,7 @@ Where the proofs stop:
 | views.stet | What may be shown of a document, and where its passages end |
 | numbering.stet | The segments that it gives |
 | grammar.stet | What a segment's text means |
+| holding.stet | When a text, or a pair in it, holds something |
 | checking.stet, rewrites.stet | Which rewrites are accepted, and when a reason is true |
 | placing.stet | What the rebuilt tree should be |
 | protection.stet | How protected elements are counted |
@@ -109,12 +126,14 @@ Only tested:
 
 - Anchors, and that they don't depend on protected content.
 - That a changed passage has no empty or neighboring text nodes.
+- That no element but an optional one is left with nothing in it, judging by the two trees alone.
+  The proofs judge that by a segment's text.
 - That `problem_with` finds no fault in a segment's own text.
 - The JSON forms, and the wording of messages.
 
 The tests also compare the segments, the reports and the rebuilt tree with a plain model, on random
-documents whose rewrites are reordered, faulty, missing, repeated, conflicting or stale. That each
-single placeholder is put back exactly once is checked on every call, as well as proved.
+documents whose rewrites are reordered, faulty, blank, missing, repeated, conflicting or stale. That
+each single placeholder is put back exactly once is checked on every call, as well as proved.
 
 Extracting and rebuilding 500,000 short paragraphs takes about two seconds. Both recurse over the
 document, so one that's too deep for the stack panics. 10,000 levels are tested. In a native build,
