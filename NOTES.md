@@ -33,6 +33,8 @@ None.
   in the text that was sent out, and holds nothing in the rewrite.
 - An optional pair may come back empty, and gives an empty element. So may a required pair that held
   nothing when it was sent out.
+- If a caller builds a `Segment` whose own text has a stray brace, `problem_with` finds no pair
+  emptied in it, but checks every other rule. `extract` never gives such a segment.
 - Several rewrites of one segment count as one if their texts are equal. Otherwise they're
   conflicting, even if one of them is blank, and none is applied.
 - In a changed passage, neighboring text nodes are joined and empty ones are dropped.

@@ -36,7 +36,7 @@ pub Problem is Shown {
   }
 }
 
-// `source` is the text that was sent out, here and below.
+// Here and below, `source` is the text that was sent out, and placeholder n is at index n - 1.
 pub spec fn is_sound(text: Str, source: Str, placeholders: [Placeholder]) -> Bool {
   symbols = meaning(text.bytes)
   not has_stray(symbols)
@@ -58,7 +58,6 @@ pub spec fn empties(
     and not holds_something(inside(number, symbols))
 }
 
-// Placeholder number n is at index n - 1, here and below.
 pub spec fn is_acceptable(marks: [Mark], placeholders: [Placeholder]) -> Bool {
   invents_nothing(marks, placeholders)
     and repeats_nothing(marks)
