@@ -14,6 +14,11 @@ None.
 7. Words stay words: text that looks like a placeholder never turns into markup.
 8. No rewrite leaves a passage with nothing in it, or empties a required pair, such as a link, that
    had something in it.
+9. When I carry translations over to an edited version, each only reaches a passage that reads the
+   same as the one it was made for, and rebuilding the edited version accepts every one of them.
+10. Each edited segment gets exactly one carried rewrite, or is listed once as to translate, with a
+    true reason.
+11. If nothing was edited, the carried rewrites rebuild the same tree as the ones that I gave.
 
 ## Other rules
 - A stretch with no words of its own, only whitespace and markup, isn't a segment.
@@ -40,3 +45,10 @@ None.
 - In a changed passage, neighboring text nodes are joined and empty ones are dropped.
 - A text that's empty or all whitespace is always reported as blank, even if it loses placeholders.
   Any other rewrite with several faults is reported for one of them.
+- In carrying, a form feed or a vertical tab is "other whitespace", and has to match exactly.
+- Translations are compared as they're written, so one with `{01}` doesn't read the same as one
+  with `{1}`.
+- A translation was returned unchanged only if it's exactly its segment's text. One that just
+  re-wraps the text is carried as written.
+- A segment's neighbors are those in the list of segments, so a footnote can be one.
+- If a translation was given several times, either all of its copies are left over or none is.
