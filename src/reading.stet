@@ -1,0 +1,36 @@
+// When two texts, or two segments, read the same.
+
+import ./checking { Placeholder }
+import ./segments { Segment }
+
+// Two segments read the same if these are equal.
+pub data Reading { text: List<u8>, placeholders: List<Placeholder> }
+
+pub fn of_segment(segment: Segment) -> Reading {
+  Reading { text: collapsed(segment.text), placeholders: segment.placeholders }
+}
+
+// Turns each run of spaces, tabs and line breaks into one space, and drops it at either end.
+// `Str.words` won't do for this, since it also splits at a form feed.
+pub fn collapsed(text: Str) -> List<u8> {
+  var bytes = List<u8>(), needs_space = false
+  for byte in text.bytes {
+    if byte is ' ' | '\t' | '\r' | '\n' {
+      needs_space = not bytes.is_empty()
+    } else {
+      if needs_space { bytes.push(' ') }
+      bytes.push(byte)
+      needs_space = false
+    }
+  }
+
+  bytes
+}
+
+// Gives equal items the same number, so that a long one is cheap to compare again and again.
+pub fn numbered<T: Key + Copy + Owned>(items: [T]) -> List<Int> {
+  var first_at = Map<T, Int>(), numbers = List<Int>()
+  for at, item in items { numbers.push(first_at.get_or_insert(item, at)) }
+
+  numbers
+}
