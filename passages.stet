@@ -3,6 +3,7 @@
 
 pub module
 
+import ./src/carrying
 import ./src/checking
 import ./src/notation
 import ./src/numbering
@@ -25,6 +26,9 @@ pub type Rewrite = segments.Rewrite
 pub type Reason = rewrites.Reason
 pub type Problem = checking.Problem
 pub type Mark = notation.Mark
+pub type Carryover = carrying.Carryover
+pub type Pending = carrying.Pending
+pub type PendingReason = carrying.PendingReason
 
 // A document's segments, along with a copy of the document to rebuild from.
 pub type Extraction<Tag: Owned> { root: Part<Tag>, pub readonly segments: List<Segment> }
@@ -119,4 +123,10 @@ pub fn Extraction.rebuild<Tag: Owned + Copy>(self, returned: [Rewrite]) -> Rebui
   }
 
   Rebuilt { document, kept, unmatched: returned.filter(rewrite => not rewrite.is_for(@segments)) }
+}
+
+// Carries the rewrites that were made for this version of a document over to an edited version,
+// and says what's left to translate and to proofread.
+pub fn Extraction.carry_over(self, returned: [Rewrite], edited: Extraction<Tag>) -> Carryover {
+  carrying.carry_over(@segments, returned, edited.segments)
 }

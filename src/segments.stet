@@ -24,8 +24,8 @@ pub data Segment {
 pub data Anchor { segment_id: Int, placeholder: Int }
 
 // New wording for a segment. `source` is the text that was sent out. If the document has been
-// edited since, and the ids have shifted, it keeps a rewrite off any passage that reads
-// differently. It can't tell apart two passages that read the same.
+// edited since, and the ids have shifted, it keeps a rewrite off any passage with another
+// text. It can't tell apart two passages with the same text, so after an edit, use `carry_over`.
 pub data Rewrite { id: Int, source: Text, text: Text }
 
 pub Segment is Json
