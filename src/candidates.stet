@@ -1,6 +1,9 @@
 // Finds the earlier segments that count for each edited one. Scoring every pair would be too slow
 // when many read the same, so the earlier segments are grouped by what a score depends on.
 
+part proofs/candidates
+
+import ./likeness
 import ./reading
 import ./segments { Segment }
 
@@ -16,8 +19,57 @@ type Pattern = between(Int?, Int, Int?) | follows(Int?, Int) | precedes(Int, Int
 // Some earlier segments. They agree if they all have the same wording.
 type Group { earliest: Int, is_agreed: Bool }
 
+// These three are like those in likeness.stet, but go by the numbers.
+pub spec fn Versions.is_candidate(self, i: Int, j: Int) -> Bool {
+  0 <= i < @earlier.size and 0 <= j < @edited.size and @earlier[i] == @edited[j]
+}
+
+pub spec fn Versions.score(self, i: Int, j: Int) -> Int {
+  Int((i == 0 and j == 0) or @is_candidate(i - 1, j - 1))
+    + Int((i == @earlier.size - 1 and j == @edited.size - 1) or @is_candidate(i + 1, j + 1))
+}
+
+pub spec fn Versions.counts(self, i: Int, j: Int) -> Bool {
+  @is_candidate(i, j) and every other in 0..@earlier.size {
+    if @is_candidate(other, j) { @score(other, j) <= @score(i, j) }
+  }
+}
+
+pub spec fn Versions.stands_for(self, earlier: [Segment], edited: [Segment]) -> Bool {
+  @earlier.size == earlier.size and @edited.size == edited.size and every j in 0..edited.size {
+    every i in 0..earlier.size {
+      @counts(i, j) == likeness.counts(earlier, i, edited, j)
+        and (if @counts(i, j) { @score(i, j) == likeness.score(earlier, i, edited, j) })
+        and if likeness.is_candidate(earlier, i, edited, j) {
+          @is_candidate(i, j) or @is_candidate(j, j)
+        }
+    }
+  }
+}
+
+pub spec fn Versions.is_best(self, found: Best?, j: Int, wordings: [Int]) -> Bool {
+  best = found else return every i in 0..@earlier.size { not @is_candidate(i, j) }
+  wordings.size == @earlier.size
+    and @counts(best.earliest, j)
+    and best.score == @score(best.earliest, j)
+    and (every i in 0..best.earliest { not @counts(i, j) })
+    and best.is_agreed == every i in 0..@earlier.size {
+      if @counts(i, j) { wordings[i] == wordings[best.earliest] }
+    }
+}
+
 pub fn Versions.new(earlier: [Segment], edited: [Segment]) -> Versions {
+  claim result.stands_for(earlier, edited)
+
   numbers = reading.numbered(earlier.map(reading.of_segment) + edited.map(reading.of_segment))
+  prove every i in 0..earlier.size {
+    every j in 0..edited.size {
+      (numbers[i] == numbers[earlier.size + j]) == likeness.read_same(earlier[i], edited[j])
+    }
+  }
+
+  prove (numbers[..earlier.size] == numbers[earlier.size..])
+    == likeness.read_same_throughout(earlier, edited)
   if numbers[..earlier.size] == numbers[earlier.size..] {
     // Only the segment at the same position counts, so no two may share a number.
     positions = List.filled_by(earlier.size, id => id)
@@ -30,23 +82,49 @@ pub fn Versions.new(earlier: [Segment], edited: [Segment]) -> Versions {
 // Has an item for each edited segment, which is none if it has no candidate. `wordings` has a
 // number for each earlier segment.
 pub fn Versions.best(self, wordings: [Int]) -> List<Best?> {
+  proved require wordings.size == @earlier.size
+  claim result.size == @edited.size
+  claim every j, found in result { @is_best(found, j, wordings) }
+
   var groups = Map<Pattern, Group>()
   for id in 0..@earlier.size {
+    invariant every pattern: Pattern {
+      sums_up(groups.get(pattern), pattern, @earlier, id, wordings)
+    }
+
     own = Group { earliest: id, is_agreed: true }
-    for pattern in patterns(@earlier, id) {
+    for at, pattern in patterns(@earlier, id) {
+      invariant every other: Pattern {
+        is_done = patterns(@earlier, id)[..at].has(other)
+        sums_up(groups.get(other), other, @earlier, id + Int(is_done), wordings)
+      }
+
       edit group = groups.get_or_insert(pattern, own)
       group = joined(group, own, wordings)
     }
   }
 
-  List.filled_by(@edited.size, id => best_in(groups, patterns(@edited, id), wordings))
+  List.filled_by(@edited.size, id => @best_for(id, groups, wordings))
 }
 
 // Says of each earlier segment whether it counts for any of the edited ones that are given a score.
 // Each score is the best one of that edited segment.
 pub fn Versions.counted(self, scores: [Int?]) -> List<Bool> {
+  proved require scores.size == @edited.size
+  claim result.size == @earlier.size
+  claim every i, is_counted in result {
+    is_counted == any j, found in scores {
+      found is some(score) and 0 <= score and @is_candidate(i, j) and @score(i, j) >= score
+    }
+  }
+
   var wanted = Set<Pattern>()
   for id, score in scores {
+    invariant every pattern: Pattern {
+      wanted.has(pattern)
+        == any j in 0..id { scores[j] == score_of(pattern) and fits(pattern, @edited, j) }
+    }
+
     for pattern in patterns(@edited, id) {
       if score == score_of(pattern) { wanted.add(pattern) }
     }
@@ -56,6 +134,9 @@ pub fn Versions.counted(self, scores: [Int?]) -> List<Bool> {
 }
 
 fn patterns(numbers: [Int], id: Int) -> [Pattern; 4] {
+  proved require 0 <= id < numbers.size
+  claim every pattern: Pattern { result.has(pattern) == fits(pattern, numbers, id) }
+
   before = numbers.get(id - 1)
   own = numbers[id]
   after = numbers.get(id + 1)
@@ -69,8 +150,22 @@ table score_of(pattern: Pattern) -> Int {
   :alone(_)                         => 0
 }
 
-fn best_in(groups: Map<Pattern, Group>, own: [Pattern; 4], wordings: [Int]) -> Best? {
-  [between, follows, precedes, alone] = own
+fn Versions.best_for(self, id: Int, groups: Map<Pattern, Group>, wordings: [Int]) -> Best? {
+  proved require 0 <= id < @edited.size, wordings.size == @earlier.size
+  proved require every pattern: Pattern {
+    sums_up(groups.get(pattern), pattern, @earlier, @earlier.size, wordings)
+  }
+
+  claim @is_best(result, id, wordings)
+
+  [between, follows, precedes, alone] = patterns(@edited, id)
+  prove every i in 0..@earlier.size {
+    fits(alone, @earlier, i) == @is_candidate(i, id)
+      and fits(between, @earlier, i) == (@is_candidate(i, id) and @score(i, id) == 2)
+      and (fits(follows, @earlier, i) or fits(precedes, @earlier, i))
+        == (@is_candidate(i, id) and @score(i, id) >= 1)
+  }
+
   if groups.get(between) is some(group) { return group.scoring(2) }
   match (groups.get(follows), groups.get(precedes)) {
     (some(first), some(second)) => joined(first, second, wordings).scoring(1)

@@ -1,6 +1,7 @@
 // When two texts, or two segments, read the same.
 
 import ./checking { Placeholder }
+import ./likeness { is_spacing, squeezed }
 import ./segments { Segment }
 
 // Two segments read the same if these are equal.
@@ -13,8 +14,13 @@ pub fn of_segment(segment: Segment) -> Reading {
 // Turns each run of spaces, tabs and line breaks into one space, and drops it at either end.
 // `Str.words` won't do for this, since it also splits at a form feed.
 pub fn collapsed(text: Str) -> List<u8> {
+  claim result == squeezed(text.bytes)
+
   var bytes = List<u8>(), needs_space = false
-  for byte in text.bytes {
+  for at, byte in text.bytes {
+    invariant bytes == squeezed(text.bytes[..at])
+    invariant needs_space == (bytes.size > 0 and at > 0 and is_spacing(text.bytes[at - 1]))
+
     if byte is ' ' | '\t' | '\r' | '\n' {
       needs_space = not bytes.is_empty()
     } else {
@@ -29,8 +35,19 @@ pub fn collapsed(text: Str) -> List<u8> {
 
 // Gives equal items the same number, so that a long one is cheap to compare again and again.
 pub fn numbered<T: Key + Copy + Owned>(items: [T]) -> List<Int> {
+  claim result.size == items.size
+  claim every i in 0..items.size {
+    every j in 0..items.size { (result[i] == result[j]) == (items[i] == items[j]) }
+  }
+
   var first_at = Map<T, Int>(), numbers = List<Int>()
-  for at, item in items { numbers.push(first_at.get_or_insert(item, at)) }
+  for at, item in items {
+    invariant numbers.size == at
+    invariant every i in 0..at { first_at.get(items[i]) == numbers[i] }
+    invariant every key, first in first_at { 0 <= first < at and items[first] == key }
+
+    numbers.push(first_at.get_or_insert(item, at))
+  }
 
   numbers
 }
