@@ -5,6 +5,7 @@ pub module
 
 import ./src/carrying
 import ./src/checking
+import ./src/entitlement
 import ./src/notation
 import ./src/numbering
 import ./src/outline { Part }
@@ -128,5 +129,9 @@ pub fn Extraction.rebuild<Tag: Owned + Copy>(self, returned: [Rewrite]) -> Rebui
 // Carries the rewrites that were made for this version of a document over to an edited version,
 // and says what's left to translate and to proofread.
 pub fn Extraction.carry_over(self, returned: [Rewrite], edited: Extraction<Tag>) -> Carryover {
+  claim never panics
+  claim terminates
+  claim entitlement.is_right(result, @segments, returned, edited.segments)
+
   carrying.carry_over(@segments, returned, edited.segments)
 }

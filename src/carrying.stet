@@ -1,6 +1,10 @@
 // Decides which translations of an earlier version are carried over to an edited one.
 
+part proofs/carrying
+
 import ./candidates { Best, Versions }
+import ./entitlement
+import ./likeness
 import ./reading
 import ./rewrites
 import ./segments { Rewrite, Segment }
@@ -37,13 +41,44 @@ type Verdict = carried(Carried) | pending(PendingReason)
 type Carried { text: Text, score: Int }
 
 pub fn carry_over(earlier: [Segment], returned: [Rewrite], edited: [Segment]) -> Carryover {
+  proved require segments.is_numbered(edited)
+  claim entitlement.is_right(result, earlier, returned, edited)
+
   translations = translations_of(earlier, returned)
   versions = Versions(earlier, edited)
-  best = versions.best(wordings_of(translations))
+  wordings = wordings_of(translations)
+  best = versions.best(wordings)
 
   var carried = List<Rewrite>(), to_translate = List<Pending>(), to_proofread = List<Int>()
   var scores = List<Int?>()
   for id, segment in edited {
+    invariant scores.size == id
+    invariant entitlement.are_rising(carried.map(rewrite => rewrite.id), id)
+    invariant entitlement.are_rising(to_translate.map(pending => pending.id), id)
+    invariant every j in 0..id {
+      carried.any(rewrite => rewrite.id == j) == (scores[j] is not none)
+        and to_translate.any(pending => pending.id == j) == (scores[j] is none)
+    }
+
+    invariant every j in 0..id { scores[j] is none or scores[j] == best[j]?.score }
+    invariant every rewrite in carried { entitlement.is_due(rewrite, earlier, returned, edited) }
+    invariant every pending in to_translate {
+      entitlement.is_true_reason(pending.reason, earlier, returned, edited, pending.id)
+    }
+
+    invariant to_proofread
+      == carried.map(rewrite => rewrite.id).filter(j => entitlement.is_doubtful(earlier, edited, j))
+
+    proof verdict_is_right(
+      earlier,
+      returned,
+      edited,
+      id,
+      versions,
+      translations,
+      wordings,
+      best[id],
+    )
     match verdict(segment, best[id], earlier, translations) {
       :carried(Carried { text, score }) => {
         carried.push(segment.rewritten(text))
@@ -59,15 +94,45 @@ pub fn carry_over(earlier: [Segment], returned: [Rewrite], edited: [Segment]) ->
 
   // A segment that counted for a carried one has a translation, so each of its rewrites is that.
   counted = versions.counted(scores)
+  prove every i in 0..earlier.size {
+    counted[i] == carried.any(rewrite => likeness.counts(earlier, i, edited, rewrite.id))
+  }
+
+  prove every i in 0..earlier.size {
+    if counted[i] { entitlement.translation(earlier, returned, i) is not none }
+  }
+
+  prove every given in returned {
+    (given.is_for(earlier) and counted[given.id])
+      == entitlement.has_served(given, earlier, returned, edited, carried)
+  }
+
   left_over = returned.filter(rewrite => not (rewrite.is_for(earlier) and counted[rewrite.id]))
   Carryover { carried, to_translate, to_proofread, left_over }
 }
 
 // The text that rebuilding would accept for each segment, if there is one.
 fn translations_of(earlier: [Segment], returned: [Rewrite]) -> List<Text?> {
+  claim result.size == earlier.size
+  claim every id, found in result { found == entitlement.translation(earlier, returned, id) }
+
   outcomes = rewrites.outcomes(earlier, returned)
+  prove every id, segment in earlier {
+    (outcomes[id] is not :kept(_)) == rewrites.is_usable(id, segment, returned)
+  }
+
   var translations = List<Text?>.filled(earlier.size, none)
-  for rewrite in returned {
+  for at, rewrite in returned {
+    invariant translations.size == earlier.size
+    invariant every id, segment in earlier {
+      translations[id]
+        == if outcomes[id] is :kept(_) {
+          none
+        } else {
+          rewrites.texts_for(id, segment, returned[..at]).last()
+        }
+    }
+
     if rewrite.is_for(earlier) and outcomes[rewrite.id] is not :kept(_) {
       translations[rewrite.id] = rewrite.text
     }
@@ -78,6 +143,8 @@ fn translations_of(earlier: [Segment], returned: [Rewrite]) -> List<Text?> {
 
 // Two segments get the same number if their translations read the same, or if neither has one.
 fn wordings_of(translations: [Text?]) -> List<Int> {
+  claim are_wordings(result, translations)
+
   reading.numbered(translations.map(found => found.map(text => reading.collapsed(text))))
 }
 
