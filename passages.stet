@@ -12,6 +12,7 @@ import ./src/outline { Part }
 import ./src/placing
 import ./src/protection
 import ./src/rebuilding
+import ./src/rewrapping
 import ./src/rewrites
 import ./src/segments
 import ./src/tree
@@ -132,6 +133,18 @@ pub fn Extraction.carry_over(self, returned: [Rewrite], edited: Extraction<Tag>)
   claim never panics
   claim terminates
   claim entitlement.is_right(result, @segments, returned, edited.segments)
+
+  // Rebuilding the edited version accepts every carried rewrite.
+  claim every rewrite in result.carried {
+    edited.segments.get(rewrite.id) is some(segment)
+      and rewrite.source == segment.text
+      and (rewrite.text == segment.text
+        or checking.is_sound(rewrite.text, segment.text, segment.placeholders))
+  } by {
+    rewrapping.all_are_written(views.of_part(@root))
+    rewrapping.all_are_written(views.of_part(edited.root))
+    rewrapping.all_suit(result, @segments, returned, edited.segments)
+  }
 
   carrying.carry_over(@segments, returned, edited.segments)
 }

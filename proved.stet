@@ -1,7 +1,8 @@
-// Laws about extracting and then rebuilding. This file has no `pub module` line, so the package's
-// users can't import it.
+// Laws about extracting, carrying over and rebuilding. This file has no `pub module` line, so the
+// package's users can't import it.
 
-import ./passages { Element, Node, Rebuilt, Rewrite, Role }
+import ./passages { Carryover, Element, Node, Rebuilt, Rewrite, Role }
+import ./src/entitlement
 import ./src/protection { copies }
 import ./src/rewrites
 import ./src/segments
@@ -33,6 +34,32 @@ pub fn return_untranslated(document: Element<Tag>, returned: [Rewrite]) -> Rebui
   claim result.document == document
 
   passages.extract(document, role_of).rebuild(returned)
+}
+
+pub data Round { carryover: Carryover, rebuilt: Rebuilt<Tag> }
+
+// Rebuilding the edited version uses every carried rewrite, and only lacks what's to translate.
+pub fn rebuild_carried(first: Element<Tag>, returned: [Rewrite], second: Element<Tag>) -> Round {
+  claim result.rebuilt.unmatched.is_empty()
+  claim every kept in result.rebuilt.kept { kept.reason == :not_returned }
+  claim every id: Int {
+    result.rebuilt.kept.any(kept => kept.id == id)
+      == result.carryover.to_translate.any(pending => pending.id == id)
+  }
+
+  edited = passages.extract(second, role_of)
+  carryover = passages.extract(first, role_of).carry_over(returned, edited)
+  prove every id, segment in edited.segments {
+    if carryover.to_translate.any(pending => pending.id == id) {
+      rewrites.texts_for(id, segment, carryover.carried).is_empty()
+    } else {
+      rewrites.is_usable(id, segment, carryover.carried)
+    }
+  } by {
+    entitlement.has_one_text(id, segment, carryover.carried, edited.segments.size)
+  }
+
+  Round { carryover, rebuilt: edited.rebuild(carryover.carried) }
 }
 
 spec fn is_protected(tag: Tag) -> Bool { tag.role is :protected_inline | :protected_block }

@@ -130,3 +130,18 @@ pub spec fn is_right(
     and lists.left_over
       == returned.filter(given => not has_served(given, earlier, returned, edited, lists.carried))
 }
+
+// Carried rewrites never conflict.
+pub proof fn has_one_text(id: Int, segment: Segment, carried: [Rewrite], end: Int) {
+  spec texts = rewrites.texts_for(id, segment, carried)
+
+  require are_rising(carried.map(rewrite => rewrite.id), end)
+
+  claim every rewrite in carried {
+    if rewrite.id == id and rewrite.source == segment.text {
+      texts.has(rewrite.text) and every text in texts { text == rewrite.text }
+    }
+  }
+
+  claim texts.is_empty() or carried.any(rewrite => rewrite.id == id)
+}

@@ -68,7 +68,7 @@ pub proof fn reads_as_its_passage(passage: [View]) {
   grammar.words_stay_words(symbols_of(passage, 0))
 }
 
-proof fn all_are_writable(views: [View], before: Int) {
+pub proof fn all_are_writable(views: [View], before: Int) {
   claim every symbol in symbols_of(views, before) { grammar.is_writable(symbol) }
 
   if views.last() is some(last) {
