@@ -3,6 +3,9 @@
 
 import ./passages { Carryover, Element, Node, Rebuilt, Rewrite, Role }
 import ./src/entitlement
+import ./src/likeness
+import ./src/outline { Part }
+import ./src/placing
 import ./src/protection { copies }
 import ./src/rewrites
 import ./src/segments
@@ -60,6 +63,38 @@ pub fn rebuild_carried(first: Element<Tag>, returned: [Rewrite], second: Element
   }
 
   Round { carryover, rebuilt: edited.rebuild(carryover.carried) }
+}
+
+// If nothing was edited, the carried rewrites rebuild the same tree as the given ones.
+pub fn carry_unedited(document: Element<Tag>, returned: [Rewrite]) -> Bool {
+  claim result
+
+  extraction = passages.extract(document, role_of)
+  carried = extraction.carry_over(returned, extraction).carried
+  from_carried = extraction.rebuild(carried).document
+  from_given = extraction.rebuild(returned).document
+
+  spec all = extraction.segments
+  prove likeness.read_same_throughout(all, all)
+  prove every id, segment in all {
+    entitlement.translation(all, carried, id) == entitlement.translation(all, returned, id)
+  } by {
+    entitlement.has_one_text(id, segment, carried, all.size)
+    prove likeness.counts(all, id, all, id)
+  }
+
+  // `rebuild`'s claims only mention these, so a proof can't use them until they're known to return.
+  ours = rewrites.outcomes(extraction.segments, carried)
+  given = rewrites.outcomes(extraction.segments, returned)
+  prove placing.change_alike(ours, given)
+  prove every root: Part<Tag> {
+    identical(placing.expected(root, ours, 0), placing.expected(root, given, 0))
+  } by {
+    placing.only_changes_matter(root, ours, given, 0)
+  }
+
+  proof placing.tokens_fix_the_tree<Tag>(:element(from_carried), :element(from_given), [], [])
+  from_carried == from_given
 }
 
 spec fn is_protected(tag: Tag) -> Bool { tag.role is :protected_inline | :protected_block }

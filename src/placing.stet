@@ -138,3 +138,52 @@ pub proof fn numbers_agree<Tag: Owned + Copy>(
   markup_is_counted(passage, outcomes, id)
   parts_are_put_back(passage, outcomes, id, markup, 0)
 }
+
+pub spec fn change_alike(a: [Outcome], b: [Outcome]) -> Bool {
+  a.size == b.size and every id in 0..a.size {
+    if a[id] is :changed(_) or b[id] is :changed(_) { a[id] == b[id] }
+  }
+}
+
+// Why a passage stays as it was makes no difference to the tree.
+pub proof fn only_changes_matter<Tag: Owned + Copy>(
+  part: Part<Tag>,
+  a: [Outcome],
+  b: [Outcome],
+  id: Int,
+) {
+  require change_alike(a, b)
+  claim identical(expected(part, a, id), expected(part, b, id))
+
+  match part {
+    :text(_) | :sealed(_) => {}
+    :span(span) => parts_change_alike(span.parts, a, b, id)
+    :container(container) => runs_change_alike(container.runs, a, b, id)
+  }
+}
+
+// No two trees have the same tokens, whatever comes after them.
+pub proof fn tokens_fix_the_tree<Tag: Owned + Copy>(
+  a: Node<Tag>,
+  b: Node<Tag>,
+  after_a: [Token<Tag>],
+  after_b: [Token<Tag>],
+) {
+  require identical(tokens(a) + after_a, tokens(b) + after_b)
+  claim identical(a, b) and identical(after_a, after_b)
+
+  prove identical((tokens(a) + after_a)[0], tokens(a)[0])
+  prove identical((tokens(b) + after_b)[0], tokens(b)[0])
+
+  if a is :element(first) and b is :element(second) {
+    prove identical(
+      (tokens(a) + after_a)[1..],
+      tokens_of(first.children) + [Token<Tag>.end] + after_a,
+    )
+    prove identical(
+      (tokens(b) + after_b)[1..],
+      tokens_of(second.children) + [Token<Tag>.end] + after_b,
+    )
+    tokens_fix_the_children(first.children, second.children, after_a, after_b)
+  }
+}

@@ -61,6 +61,13 @@ pub fn outcomes(segments: [Segment], rewrites: [Rewrite]) -> List<Outcome> {
     is_due(result[id], segment, texts_for(id, segment, rewrites))
   }
 
+  // Repeating a rewrite changes nothing.
+  claim every id, segment in segments {
+    if result[id] is :changed(_) {
+      result[id] == outcome(segment, [texts_for(id, segment, rewrites)[0]])
+    }
+  }
+
   var returned = List.filled(segments.size, List<Text>())
   for at, rewrite in rewrites {
     invariant every id, segment in segments {

@@ -98,3 +98,71 @@ proof fn parts_are_put_back<Tag: Owned + Copy>(
     }
   }
 }
+
+proof fn parts_change_alike<Tag: Owned + Copy>(
+  parts: [Part<Tag>],
+  a: [Outcome],
+  b: [Outcome],
+  id: Int,
+) {
+  require change_alike(a, b)
+  claim identical(expected_parts(parts, a, id), expected_parts(parts, b, id))
+  claim identical(markup_of(parts, a, id), markup_of(parts, b, id))
+
+  if parts.last() is some(last) {
+    earlier = parts[..parts.size - 1]
+    last_id = id + contents_within(of_parts(earlier)).size
+    parts_change_alike(earlier, a, b, id)
+    only_changes_matter(last, a, b, last_id)
+    if last is :span(span) { parts_change_alike(span.parts, a, b, last_id) }
+  }
+}
+
+proof fn runs_change_alike<Tag: Owned + Copy>(
+  runs: [Run<Tag>],
+  a: [Outcome],
+  b: [Outcome],
+  id: Int,
+) {
+  require change_alike(a, b)
+  claim identical(expected_runs(runs, a, id), expected_runs(runs, b, id))
+
+  if runs.last() is some(last) {
+    earlier = runs[..runs.size - 1]
+    last_id = id + contents_of_runs(earlier).size
+    runs_change_alike(earlier, a, b, id)
+    parts_change_alike(last.parts, a, b, last_id + Int(last.is_passage))
+    prove identical(expected_run(last, a, last_id), expected_run(last, b, last_id))
+  }
+}
+
+proof fn tokens_fix_the_children<Tag: Owned + Copy>(
+  a: [Node<Tag>],
+  b: [Node<Tag>],
+  after_a: [Token<Tag>],
+  after_b: [Token<Tag>],
+) {
+  spec all_a = tokens_of(a) + [Token<Tag>.end] + after_a
+  spec all_b = tokens_of(b) + [Token<Tag>.end] + after_b
+
+  require identical(all_a, all_b)
+
+  claim identical(a, b) and identical(after_a, after_b)
+
+  if a.size > 0 {
+    prove identical(tokens_of(a), tokens(a[0]) + tokens_of(a[1..]))
+  }
+
+  if b.size > 0 {
+    prove identical(tokens_of(b), tokens(b[0]) + tokens_of(b[1..]))
+  }
+
+  prove (all_a[0] is :end) == a.is_empty()
+  prove (all_b[0] is :end) == b.is_empty()
+  if a.size > 0 and b.size > 0 {
+    rest_a = tokens_of(a[1..]) + [Token<Tag>.end] + after_a
+    rest_b = tokens_of(b[1..]) + [Token<Tag>.end] + after_b
+    tokens_fix_the_tree(a[0], b[0], rest_a, rest_b)
+    tokens_fix_the_children(a[1..], b[1..], after_a, after_b)
+  }
+}
