@@ -117,13 +117,9 @@ fn translations_of(earlier: [Segment], returned: [Rewrite]) -> List<Text?> {
   claim every id, found in result { found == entitlement.translation(earlier, returned, id) }
 
   outcomes = rewrites.outcomes(earlier, returned)
-  prove every id, segment in earlier {
-    (outcomes[id] is not :kept(_)) == rewrites.is_usable(id, segment, returned)
-  }
 
   var translations = List<Text?>.filled(earlier.size, none)
   for at, rewrite in returned {
-    invariant translations.size == earlier.size
     invariant every id, segment in earlier {
       translations[id]
         == if outcomes[id] is :kept(_) {

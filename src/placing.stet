@@ -173,17 +173,8 @@ pub proof fn tokens_fix_the_tree<Tag: Owned + Copy>(
   claim identical(a, b) and identical(after_a, after_b)
 
   prove identical((tokens(a) + after_a)[0], tokens(a)[0])
-  prove identical((tokens(b) + after_b)[0], tokens(b)[0])
 
   if a is :element(first) and b is :element(second) {
-    prove identical(
-      (tokens(a) + after_a)[1..],
-      tokens_of(first.children) + [Token<Tag>.end] + after_a,
-    )
-    prove identical(
-      (tokens(b) + after_b)[1..],
-      tokens_of(second.children) + [Token<Tag>.end] + after_b,
-    )
     tokens_fix_the_children(first.children, second.children, after_a, after_b)
   }
 }

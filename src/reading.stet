@@ -18,6 +18,7 @@ pub fn collapsed(text: Str) -> List<u8> {
 
   var bytes = List<u8>(), needs_space = false
   for at, byte in text.bytes {
+    // A gap's space isn't written until something follows it.
     invariant bytes == squeezed(text.bytes[..at])
     invariant needs_space == (bytes.size > 0 and at > 0 and is_spacing(text.bytes[at - 1]))
 

@@ -58,9 +58,9 @@ proof fn suits_both(text: Str, made_for: Segment, other: Segment) {
   squeezing_only_changes_spacing(made_for.text.bytes)
   squeezing_only_changes_spacing(other.text.bytes)
   unspaced_reads_back(first)
-  unspaced_reads_back(second)
-  prove unspaced_symbols(first) == unspaced_symbols(second)
-  prove not has_stray(first)
+
+  // Without their spacing, the two texts are equal, so they mean the same.
+  prove unspaced_symbols(first) == unspaced_symbols(second) by { unspaced_reads_back(second) }
   prove every number in 1..=other.placeholders.size {
     holds_something(inside(number, first)) == holds_something(inside(number, second))
   } by {
@@ -79,7 +79,6 @@ pub proof fn all_are_written(view: View) {
       prove every stretch in stretches {
         every content in numbering.contents_of(stretch) { is_written(content.text) }
       } by {
-        all_are_written_within(stretch.views)
         passage_is_written(stretch.views)
       }
     }
@@ -113,10 +112,7 @@ proof fn squeezing_only_changes_spacing(text: [u8]) {
   decreases text.size
   claim unspaced(squeezed(text)) == unspaced(text)
 
-  if text.last() is some(last) {
-    squeezing_only_changes_spacing(text[..text.size - 1])
-    prove text == text[..text.size - 1] + [last]
-  }
+  if text.last() is some(last) { squeezing_only_changes_spacing(text[..text.size - 1]) }
 }
 
 proof fn unspaced_reads_back(symbols: [Symbol]) {
@@ -189,13 +185,8 @@ proof fn inside_is_unspaced(number: Int, symbols: [Symbol]) {
   mark_is_found(close, symbols)
   if symbols.find(open) is some(start) and symbols.find(close) is some(end) {
     if start < end {
-      prove unspaced_symbols(symbols[..end])
-        == unspaced_symbols(symbols[..start]) + [open] + unspaced_symbols(symbols[start + 1..end])
       prove unspaced_symbols(symbols)
         == unspaced_symbols(symbols[..end]) + unspaced_symbols(symbols[end..])
-    } else {
-      prove unspaced_symbols(symbols[..start])
-        == unspaced_symbols(symbols[..end]) + unspaced_symbols(symbols[end..start])
     }
   }
 }
@@ -208,7 +199,6 @@ proof fn cut_at_ascii(before: [u8], ascii: [u8], after: [u8]) {
   all = before + ascii + after
   utf8_chars_around(all, before.size, _ => false)
   utf8_chars_around(all, before.size + ascii.size - 1, _ => false)
-  prove all[..before.size] == before and all[before.size + ascii.size..] == after
 }
 
 proof fn cut_at_mark(symbols: [Symbol], at: Int) {
@@ -218,7 +208,6 @@ proof fn cut_at_mark(symbols: [Symbol], at: Int) {
   prove spelled(symbols)
     == spelled(symbols[..at]) + spelling(symbols[at]) + spelled(symbols[at + 1..])
 
-  mark_is_ascii(symbols[at])
   cut_at_ascii(spelled(symbols[..at]), spelling(symbols[at]), spelled(symbols[at + 1..]))
 }
 
@@ -229,9 +218,9 @@ proof fn inside_is_utf8(number: Int, symbols: [Symbol]) {
   if symbols.find(:mark(:open(number))) is some(start)
       and symbols.find(:mark(:close(number))) is some(end)
       and start < end {
+    // Cut at the pair's end, and then at its start.
     cut_at_mark(symbols, end)
     cut_at_mark(symbols[..end], start)
-    prove symbols[..end][start + 1..] == inside(number, symbols)
   }
 }
 
@@ -246,16 +235,11 @@ proof fn words_are_utf8(done: [u8], symbols: [Symbol]) {
   prove spelled(symbols) == spelling(first) + spelled(rest)
   prove bytes_among(symbols) == own + bytes_among(rest)
   if spelling(first) == own {
-    prove done + own + spelled(rest) == done + spelled(symbols)
     words_are_utf8(done + own, rest)
   } else {
-    if first is :mark(_) { mark_is_ascii(first) }
-    prove done + spelling(first) + spelled(rest) == done + spelled(symbols)
     cut_at_ascii(done, spelling(first), spelled(rest))
     words_are_utf8([], rest)
-    utf8_ascii(own)
     utf8_join(own, bytes_among(rest))
-    utf8_join(done, own + bytes_among(rest))
   }
 }
 
@@ -276,12 +260,8 @@ proof fn spacing_shows_nothing(text: [u8]) {
   before = text[..at]
   after = text[at + 1..]
   prove text == before + [text[at]] + after
-  cut_at_ascii(before, [text[at]], after)
   spacing_shows_nothing(after)
   prove unspaced(before) == before
   prove unspaced(text) == before + unspaced(after)
-  utf8_chars_join(before, unspaced(after))
-  utf8_chars_join(before, [text[at]] + after)
   prove utf8_chars([text[at]] + after) == [Int(text[at])] + utf8_chars(after)
-  prove text == before + ([text[at]] + after)
 }

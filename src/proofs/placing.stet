@@ -38,10 +38,6 @@ proof fn filling_goes_by_symbols<Tag: Owned + Copy>(pieces: [Piece], markup: [Li
     earlier = pieces[..pieces.size - 1]
     filling_goes_by_symbols(earlier, markup)
     if last is :words(words) { words_are_put_back(words.bytes, markup) }
-    prove identical(
-      bytewise(filled([last], markup)),
-      filled_symbols(grammar.symbols_in([last]), markup),
-    )
   }
 }
 
@@ -132,7 +128,6 @@ proof fn runs_change_alike<Tag: Owned + Copy>(
     last_id = id + contents_of_runs(earlier).size
     runs_change_alike(earlier, a, b, id)
     parts_change_alike(last.parts, a, b, last_id + Int(last.is_passage))
-    prove identical(expected_run(last, a, last_id), expected_run(last, b, last_id))
   }
 }
 
@@ -157,8 +152,6 @@ proof fn tokens_fix_the_children<Tag: Owned + Copy>(
     prove identical(tokens_of(b), tokens(b[0]) + tokens_of(b[1..]))
   }
 
-  prove (all_a[0] is :end) == a.is_empty()
-  prove (all_b[0] is :end) == b.is_empty()
   if a.size > 0 and b.size > 0 {
     rest_a = tokens_of(a[1..]) + [Token<Tag>.end] + after_a
     rest_b = tokens_of(b[1..]) + [Token<Tag>.end] + after_b
