@@ -1,7 +1,8 @@
 # passages
 
 A Stet package that extracts whole passages from a document tree, with numbered placeholders for
-inline markup, and rebuilds the tree from rewritten passages whose placeholders may have moved.
+inline markup, and rebuilds the tree from rewritten passages whose placeholders may have moved. When
+the document is edited, it carries their translations over to the new version.
 
 Add it with `stet add DIR scope/passages`, where DIR is this folder.
 
@@ -56,7 +57,8 @@ A `Rewrite` has the segment's `id`, its `source` text and the new `text`, and `s
 makes one. Both types can be sent as JSON. The same document always gives the same segments, so
 when rewrites come back days later, extract again from the version that you sent out. Don't count on
 an edit being noticed. If one shifts the ids, a rewrite can land on another passage that has the
-same text, such as another cell that says "Yes", and that isn't reported.
+same text, such as another cell that says "Yes", and that isn't reported. So after an
+edit, use `carry_over`, which is described below.
 
 A rewrite may reorder and nest its placeholders freely. It's rejected if it loses a required one,
 invents or repeats one, crosses two pairs, closes a pair before opening it, or has a stray brace.
@@ -83,6 +85,86 @@ It returns:
 - `unmatched`, the rewrites whose id and source fit no segment. If there are any, suspect that the
   document has been edited.
 
+## Carrying translations over an edit
+
+`earlier.carry_over(rewrites, edited)` takes the extraction that some rewrites were made for, and
+that of an edited version. It never fails. Here's a whole round:
+
+```stet
+import scope/passages { Element, Extraction, Role, element }
+
+fn role_of(_tag: Text) -> Role { :block }
+
+fn extracted(paragraphs: [Text]) -> Extraction<Text> {
+  children = paragraphs.map(text => element<Text>("p", [:text(text)]))
+  passages.extract(Element<Text> { tag: "doc", children }, role_of)
+}
+
+fn main() {
+  earlier = extracted(["Keep cool.", "Shake well.", "Serve."])
+  french: List<Text> = ["Tenir au frais.", "Bien agiter.", "Servir."]
+  rewrites = earlier.segments.map(segment => segment.rewritten(french[segment.id]))
+
+  // The author adds a paragraph at the top, re-wraps a line and deletes the last paragraph.
+  edited = extracted(["Welcome.", "Keep\ncool.", "Shake well."])
+  carryover = earlier.carry_over(rewrites, edited)
+  for id in carryover.to_proofread { Console.print("proofread segment {id}") }
+  for rewrite in carryover.left_over { Console.print("left over: {rewrite.text}") }
+
+  // Only what's missing goes to the translator. Save this list, to carry it to the next version.
+  var all = carryover.carried
+  for pending in carryover.to_translate {
+    Console.print("{pending}")
+    all.push(edited.segments[pending.id].rewritten("Bienvenue."))
+  }
+
+  rebuilt = edited.rebuild(all)
+  for kept in rebuilt.kept { Console.print("{kept}") }
+  for child in rebuilt.document.children {
+    if child is :element(p) and p.children[0] is :text(text) { Console.print(text) }
+  }
+}
+```
+
+It prints:
+
+```text
+proofread segment 1
+proofread segment 2
+left over: Servir.
+segment 0 needs translating: no earlier segment reads the same
+Bienvenue.
+Tenir au frais.
+Bien agiter.
+```
+
+An earlier segment's *translation* is the rewrite that `rebuild` would accept for it, even one that
+was returned unchanged. Two texts *read the same* if they're equal once each run of spaces, tabs,
+carriage returns and line feeds becomes one space, and is dropped at either end. Other whitespace
+has to match. Two segments read the same if their texts do and their placeholders' kinds are equal,
+so changing a tag, a link's address or protected content costs no translation.
+
+An edited segment's *candidates* are the earlier ones that read the same. A candidate scores a point
+if the segments just before the two read the same or both are first, and another if those just after
+do or both are last. Only those with the highest score *count*. But if the two versions read the
+same from start to end, only the one at the same position counts. The result has four lists, and the
+first three are in the edited version's order:
+
+- `carried` has an ordinary rewrite for each segment whose candidates that count all have
+  translations, if those read the same. It's the earliest one's, exactly as written, or the edited
+  segment's own text if that one was returned unchanged. One translation may go to many segments.
+- `to_translate` has each other segment's `id` and a `reason`. It's `new` if it has no candidate,
+  `untranslated` if none that count has a translation, and otherwise `ambiguous`.
+- `to_proofread` has the ids of the segments that were carried with a score below 2.
+- `left_over` has the given rewrites, in the order given, except the translations of candidates that
+  counted for a carried segment. It's the only list that their order affects.
+
+Carrying has two limits:
+
+- The same words between the same neighbors may have changed their meaning, as when a heading
+  further up is reworded. Their translation is carried, and isn't listed to proofread.
+- A change to line breaks alone isn't noticed, even in verse. The translation keeps its old ones.
+
 ## What's proved, and what's tested
 
 Proved, for every document and whatever rewrites come back:
@@ -102,7 +184,13 @@ Proved, for every document and whatever rewrites come back:
   rewrites whose id and source fit no segment.
 - Every accepted rewrite replaces its own passage, even in a footnote of a rejected sentence, and
   each placeholder becomes the markup that it was sent out for. Nothing else in the tree changes.
-- `extract` and `rebuild` end, and don't panic unless the stack or the memory runs out.
+- `carry_over`'s four lists have exactly the items described above, in order. So a translation only
+  reaches a passage that reads the same as the one it was made for, and each edited segment either
+  gets one rewrite or is listed once to translate, with a true reason.
+- Rebuilding the edited version accepts every carried rewrite. Nothing is unmatched, and it keeps
+  just the segments that are listed to translate.
+- If nothing was edited, the carried rewrites rebuild the same tree as the given ones.
+- `extract`, `rebuild` and `carry_over` end, and don't panic unless the stack or memory runs out.
 
 Where the proofs stop:
 
@@ -121,6 +209,8 @@ Where the proofs stop:
 | checking.stet, rewrites.stet | Which rewrites are accepted, and when a reason is true |
 | placing.stet | What the rebuilt tree should be |
 | protection.stet | How protected elements are counted |
+| likeness.stet | When segments read the same, and which candidates count |
+| entitlement.stet | What a segment's translation is, and what the four lists should have |
 
 Only tested:
 
@@ -129,11 +219,16 @@ Only tested:
 - That no element but an optional one is left with nothing in it, judging by the two trees alone.
   The proofs judge that by a segment's text.
 - That `problem_with` finds no fault in a segment's own text.
+- That reordering the rewrites changes nothing but the order of `left_over`.
 - The JSON forms, and the wording of messages.
 
 The tests also compare the segments, the reports and the rebuilt tree with a plain model, on random
 documents whose rewrites are reordered, faulty, blank, missing, repeated, conflicting or stale. That
 each single placeholder is put back exactly once is checked on every call, as well as proved.
+Carrying is compared with a model that scores every pair of segments, on random edits, and
+test/readme.sh runs this page's examples.
+
+Carrying between two versions of 200,000 segments takes under a second, even if all read the same.
 
 Extracting and rebuilding 500,000 short paragraphs takes about two seconds. Both recurse over the
 document, so one that's too deep for the stack panics. 10,000 levels are tested. In a native build,
