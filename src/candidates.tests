@@ -8,7 +8,8 @@ fn lettered(letters: Str) -> List<Segment> {
 // Describes what counts for the edited version's x. Each earlier segment has its own wording.
 fn best_for_x(earlier: Str, edited: Str) -> Best? {
   id = edited.bytes.find('x') else panic("the edited version has an x")
-  versions(earlier, edited).best(List.filled_by(earlier.size, at => at))[id]
+  compared = versions(earlier, edited)
+  compared.best(List.filled_by(compared.earlier.size, at => at))[id]
 }
 
 test best_for_x {
