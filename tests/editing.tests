@@ -164,9 +164,10 @@ fn modeled(round: Round) -> Carryover {
   result
 }
 
+// Few rounds have a tie between candidates that match on different sides, so each run tries many.
 test "the four lists agree with the model" (seed: Int) {
   var rng = random.new(seed)
-  for _ in 0..10 {
+  for _ in 0..200 {
     round = random_round(edit rng)
     expect round.earlier.carry_over(round.returned, round.edited) == modeled(round)
   }
