@@ -1,11 +1,13 @@
 # Notes
 
 ## Open questions
-None.
+- Should a translator get any hint for protected content? The ticket on hints takes an element's
+  text "at any depth", and makes no exception for it. That clashes with rule 2 and SPEC.md, so rule
+  2 wins: a protected element's hint is empty, and inside another element it only counts as a space.
 
 ## Rules that must always hold
 1. If I return every segment unchanged, I get an equal tree back.
-2. Nothing that I marked as protected shows up in a segment.
+2. Nothing that I marked as protected shows up in a segment, not even in a hint.
 3. Nothing that I marked as protected is changed, lost or doubled, whatever comes back.
 4. A rewrite that loses a required placeholder, invents one or crosses two pairs never reaches my
    document. One that only moves them around is accepted, unless it empties a required pair.
@@ -19,6 +21,9 @@ None.
 10. Each edited segment gets exactly one carried rewrite, or is listed once as to translate, with a
     true reason.
 11. If nothing was edited, the carried rewrites rebuild the same tree as the ones that I gave.
+12. Every extracted segment has exactly one hint for each placeholder, and none is longer than 41
+    characters.
+13. Hints never affect which rewrites are accepted, what's rebuilt or what's carried over.
 
 ## Other rules
 - A stretch with no words of its own, only whitespace and markup, isn't a segment.
@@ -52,3 +57,7 @@ None.
   re-wraps the text is carried as written.
 - A segment's neighbors are those in the list of segments, so a footnote can be one.
 - If a translation was given several times, either all of its copies are left over or none is.
+- In a hint, other whitespace, such as a no-break space or a form feed, stays as it is.
+- A hint is cut after exactly 40 code points, even just after a space or before a combining accent.
+- A segment's JSON always has `hints`, even if it's empty. Loading doesn't check their number or
+  their length.
