@@ -3,6 +3,7 @@
 
 import json { Json }
 import ./checking { Placeholder, Problem }
+import ./excerpts { Excerpt }
 import ./grammar
 import ./notation { Piece }
 import ./numbering {
@@ -18,6 +19,7 @@ pub data Segment {
   text: Text,
   placeholders: List<Placeholder>,  // Placeholder number n is at index n - 1.
   anchor: Anchor? = none,
+  hints: List<Text> = [],  // What each placeholder stands for, as plain text. A pair's is empty.
 }
 
 // The sentence that a caption or a footnote is in, and the placeholder that stands for it there.
@@ -66,40 +68,63 @@ pub fn segments_of<Tag: Owned>(root: Part<Tag>) -> List<Segment> {
   claim is_numbered(result)
   claim contents(result) == contents_in(of_part(root))
 
-  var segments = List<Segment>()
-  collect(root, none, edit segments)
+  var segments = List<Segment>(), excerpt = Excerpt()
+  collect(root, none, edit segments, edit excerpt)
   segments
 }
 
-fn collect<Tag: Owned>(part: Part<Tag>, anchor: Anchor?, edit segments: List<Segment>) {
+// This and the functions below also add the text that they pass to `excerpt`, which makes the hint
+// for the element that it's in.
+fn collect<Tag: Owned>(
+  part: Part<Tag>,
+  anchor: Anchor?,
+  edit segments: List<Segment>,
+  edit excerpt: Excerpt,
+) {
   claim if is_numbered(old segments) { is_numbered(segments) }
   claim contents(segments) == contents(old segments) + contents_in(of_part(part))
 
   match part {
-    :text(_) | :sealed(_) => {}
-    :span(span) => collect_within(span.parts, anchor, edit segments)
-    :container(container) => for at, run in container.runs {
-      invariant contents(segments)
-        == contents(old segments)
-          + container.runs[..at].map(done => of_run(done)).flat_map(done => contents_of(done))
+    :text(text) => excerpt.add(text)
+    :sealed(_) => excerpt.add(" ")  // Protected text is kept out of hints too.
+    :span(span) => collect_within(span.parts, anchor, edit segments, edit excerpt)
+    :container(container) => {
+      excerpt.add(" ")
+      for at, run in container.runs {
+        invariant contents(segments)
+          == contents(old segments)
+            + container.runs[..at].map(done => of_run(done)).flat_map(done => contents_of(done))
 
-      if run.is_passage {
-        collect_passage(run, anchor, edit segments)
-      } else {
-        collect_within(run.parts, anchor, edit segments)
+        if run.is_passage {
+          collect_passage(run, anchor, edit segments, edit excerpt)
+        } else {
+          collect_within(run.parts, anchor, edit segments, edit excerpt)
+        }
       }
+
+      excerpt.add(" ")
     }
   }
 }
 
-fn collect_within<Tag: Owned>(parts: [Part<Tag>], anchor: Anchor?, edit segments: List<Segment>) {
+fn collect_within<Tag: Owned>(
+  parts: [Part<Tag>],
+  anchor: Anchor?,
+  edit segments: List<Segment>,
+  edit excerpt: Excerpt,
+) {
   claim if is_numbered(old segments) { is_numbered(segments) }
   claim contents(segments) == contents(old segments) + contents_within(of_parts(parts))
 
-  for part in parts { collect(part, anchor, edit segments) }
+  for part in parts { collect(part, anchor, edit segments, edit excerpt) }
 }
 
-fn collect_passage<Tag: Owned>(run: Run<Tag>, anchor: Anchor?, edit segments: List<Segment>) {
+fn collect_passage<Tag: Owned>(
+  run: Run<Tag>,
+  anchor: Anchor?,
+  edit segments: List<Segment>,
+  edit excerpt: Excerpt,
+) {
   claim if is_numbered(old segments) { is_numbered(segments) }
   claim if run.is_passage {
     contents(segments) == contents(old segments) + contents_of(of_run(run))
@@ -110,14 +135,25 @@ fn collect_passage<Tag: Owned>(run: Run<Tag>, anchor: Anchor?, edit segments: Li
   segments.push(Segment { id, text: "", placeholders: [], anchor })
 
   var draft = Draft { id }
-  draft.add(run.parts, edit segments)
+  draft.add(run.parts, edit segments, edit excerpt)
   segments[id].text = notation.write(draft.pieces)
   segments[id].placeholders = draft.placeholders
+  segments[id].hints = draft.hints
 }
 
-type Draft { id: Int, pieces: List<Piece> = [], placeholders: List<Placeholder> = [] }
+type Draft {
+  id: Int,
+  pieces: List<Piece> = [],
+  placeholders: List<Placeholder> = [],
+  hints: List<Text> = [],
+}
 
-fn Draft.add<Tag: Owned>(edit self, parts: [Part<Tag>], edit segments: List<Segment>) {
+fn Draft.add<Tag: Owned>(
+  edit self,
+  parts: [Part<Tag>],
+  edit segments: List<Segment>,
+  edit excerpt: Excerpt,
+) {
   claim if is_numbered(old segments) { is_numbered(segments) }
   claim contents(segments) == contents(old segments) + contents_within(of_parts(parts))
   claim @placeholders == old @placeholders + placeholders_of(of_parts(parts))
@@ -135,17 +171,25 @@ fn Draft.add<Tag: Owned>(edit self, parts: [Part<Tag>], edit segments: List<Segm
     prove of_parts(parts[..at + 1]) == done + [of_part(part)]
     number = @placeholders.size + 1
     match part {
-      :text(text) => @pieces.push(:words(text))
+      :text(text) => {
+        @pieces.push(:words(text))
+        excerpt.add(text)
+      }
       :span(span) => {
         @placeholders.push(if span.is_optional { :optional_pair } else { :pair })
+        @hints.push("")
         @pieces.push(:mark(:open(number)))
-        @add(span.parts, edit segments)
+        @add(span.parts, edit segments, edit excerpt)
         @pieces.push(:mark(:close(number)))
       }
       :container(_) | :sealed(_) => {
         @placeholders.push(:single)
         @pieces.push(:mark(:single(number)))
-        collect(part, Anchor { segment_id: @id, placeholder: number }, edit segments)
+
+        var inner = Excerpt()
+        collect(part, Anchor { segment_id: @id, placeholder: number }, edit segments, edit inner)
+        excerpt.add_element(inner)
+        @hints.push(inner.hint)
       }
     }
   }

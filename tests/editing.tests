@@ -15,6 +15,7 @@ const paragraphs: List<Text> = [
   "p[Go|em[_on]]",
   "p[Go|a[_]]",
   "p[Go|note[Go]]",
+  "p[Go|note[Stop]]",
   "p[Go|code[x]]",
   `p[{_é}]`,
 ]

@@ -15,6 +15,7 @@ test "inline markup becomes numbered placeholders in a whole sentence" {
       id: 0,
       text: `Read {1}the {2}new{/2} guide{/1} {3/}first.`,
       placeholders: [:pair, :optional_pair, :single],
+      hints: ["", "", ""],
     },
   ]
 }
@@ -73,12 +74,12 @@ test "a segment can be sent as JSON" {
   sent = json.encode(segment)
   expect sent
     == `{"id":1,"text":"{1}Yo{/1}","placeholders":["optional_pair"],`
-      + `"anchor":{"segment_id":0,"placeholder":1}}`
+      + `"anchor":{"segment_id":0,"placeholder":1},"hints":[""]}`
   expect json.decode<Segment>(sent) == segment
 }
 
-test "a segment's JSON needs its placeholders, but no anchor" {
+test "a segment's JSON needs its placeholders, but no anchor or hints" {
   expect json.try_decode<Segment>(`{"id":0,"text":"Hi{1/}"}`) is none
   expect json.decode<Segment>(`{"id":0,"text":"Hi{1/}","placeholders":["single"]}`)
-    == extracted("Hi|br[]").segments[0]
+    == Segment { ..extracted("Hi|br[]").segments[0], hints: [] }
 }

@@ -18,6 +18,7 @@ const wordings: List<Text> = [
   "a",
   "b c",
   "é",
+  "long enough\r\n\tto be cut ",
   `{`,
   `}`,
   "1",
@@ -27,7 +28,7 @@ const wordings: List<Text> = [
 ]
 
 fn is_whitespace(text: Str) -> Bool {
-  text.char_list().all(c => c is ' ' | '\n' | '\u{a0}' | '\u{200b}')
+  text.char_list().all(c => c is ' ' | '\t' | '\r' | '\n' | '\u{a0}' | '\u{200b}')
 }
 
 fn random_words(edit rng: Rng) -> Text { wordings[rng.below(wordings.size)] }
@@ -91,6 +92,31 @@ fn placeholders_of(original: [Token]) -> List<Placeholder> {
   original.filter_map(token => match token {
     :start(element) => if element.tag.role == :inline { Placeholder.pair } else { :optional_pair }
     :whole(_) => Placeholder.single
+    else => none
+  })
+}
+
+fn text_inside(element: Element<Tag>) -> Text {
+  if is_protected(element.tag) { return "" }
+  texts = element.children.map(child => match child {
+    :text(text) => copy text
+    :element(inner) => if is_pair(inner) { text_inside(inner) } else { " {text_inside(inner)} " }
+  })
+
+  texts.join("")
+}
+
+fn hint_for(element: Element<Tag>) -> Text {
+  text = text_inside(element)
+  whole = text.split_in(ascii_set(" \t\r\n")).filter(word => word != "").join(" ")
+  if whole.char_count() <= 40 { return whole }
+  whole.char_list()[..40].map(c => "{c}").join("") + "…"
+}
+
+fn hints_of(original: [Token]) -> List<Text> {
+  original.filter_map(token => match token {
+    :start(_) => Text("")
+    :whole(element) => hint_for(element)
     else => none
   })
 }
@@ -311,7 +337,8 @@ fn Model.run(edit self, nodes: [Node<Tag>], anchor: Anchor?) -> List<Node<Tag>> 
   var tokens = copy original
   if is_passage {
     text = written(original, original)
-    segment = Segment { id, text, placeholders: placeholders_of(original), anchor }
+    hints = hints_of(original)
+    segment = Segment { id, text, placeholders: placeholders_of(original), anchor, hints }
     @segments.push(segment)
     tokens = @rewrite(segment, original)
   }
