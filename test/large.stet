@@ -66,10 +66,32 @@ fn check_nested_rewrite(pair_count: Size) {
   }
 }
 
+// The text of each of these nested notes begins with the same long stretch of whitespace.
+// Reading that again for each level would take far longer than the limit here.
+fn check_deep_hints(depth: Size) {
+  var nodes = List.filled(100_000, text_in(:block, " ".repeat(100)))
+  for _ in 0..depth {
+    note = element<Role>(:embedded, replace(edit nodes, []))
+    nodes.push(note)
+    nodes.push(:text("word"))
+  }
+
+  document = document_of(nodes)
+  start = Clock.monotonic()
+  extraction = passages.extract(document, role_of)
+  elapsed = Clock.monotonic() - start
+  if elapsed > 10s { panic("extracting took {elapsed}") }
+
+  segments = extraction.segments
+  if segments[0].hints != ["word ".repeat(8) + "…"] { panic("the outermost hint is wrong") }
+  if segments[depth - 1].hints != [""] { panic("the innermost hint isn't empty") }
+}
+
 fn main() {
   check_long(100_000)
   check_deep(:block, 10_000, segment_count: 10_000)
   check_deep(:embedded, 10_000, segment_count: 10_000)
   check_deep(:inline, 10_000, segment_count: 1)
+  check_deep_hints(10_000)
   check_nested_rewrite(200_000)
 }
