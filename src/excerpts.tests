@@ -4,9 +4,9 @@ fn excerpt_of(texts: [Str]) -> Excerpt {
   excerpt
 }
 
-fn hint_for(texts: [Str]) -> Text { excerpt_of(texts).hint }
+fn hint_after(texts: [Str]) -> Text { excerpt_of(texts).hint }
 
-test hint_for {
+test hint_after {
   [""]                          => ""
   [" \t", "\r\n"]               => ""
   ["\nKeep \r\n\tcool "]        => "Keep cool"
@@ -17,20 +17,20 @@ test hint_for {
 test "other whitespace is left as it is" {
   other = each("\u{a0}", "\u{b}", "\u{c}", "\u{85}", "\u{200b}", "\u{2028}")
   text = "{other}a{other}{other}b {other}"
-  expect hint_for([text]) == text
+  expect hint_after([text]) == text
 }
 
 test "a hint keeps 40 code points, whatever their size" {
   char = each("a", "é", "\u{301}", "…", "😀")
   forty = char.repeat(40)
-  expect hint_for(["\n", forty, " \n"]) == forty
-  expect hint_for([forty, each("b", " b", "bc d")]) == "{forty}…"
+  expect hint_after(["\n", forty, " \n"]) == forty
+  expect hint_after([forty, each("b", " b", "bc d")]) == "{forty}…"
 }
 
 test "a hint may be cut just after a space" {
   start = "a".repeat(39)
-  expect hint_for([start, "\n\n"]) == start
-  expect hint_for([start, "\n\nb"]) == "{start} …"
+  expect hint_after([start, "\n\n"]) == start
+  expect hint_after([start, "\n\nb"]) == "{start} …"
 }
 
 test "adding an element is like adding all of its text between spaces" {
@@ -41,5 +41,5 @@ test "adding an element is like adding all of its text between spaces" {
   var excerpt = excerpt_of([before])
   excerpt.add_element(excerpt_of([inside]))
   excerpt.add(after)
-  expect excerpt.hint == hint_for(["{before} {inside} {after}"])
+  expect excerpt.hint == hint_after(["{before} {inside} {after}"])
 }

@@ -3,10 +3,11 @@
 
 import ./checking { Placeholder }
 import ./grammar { Symbol }
+import ./hinting
 import ./views { Stretch, View }
 
 // What a segment says. Its id is its position in a list of these.
-pub spec data Content { text: List<u8>, placeholders: List<Placeholder> }
+pub spec data Content { text: List<u8>, placeholders: List<Placeholder>, hints: List<List<Int>> }
 
 // The passages inside a view, in document order, so that a sentence comes before its footnotes.
 pub spec fn contents_in(view: View) -> [Content] {
@@ -27,7 +28,11 @@ pub spec fn contents_of(stretch: Stretch) -> [Content] {
 }
 
 pub spec fn content(passage: [View]) -> Content {
-  Content { text: grammar.spelled(symbols_of(passage, 0)), placeholders: placeholders_of(passage) }
+  Content {
+    text: grammar.spelled(symbols_of(passage, 0)),
+    placeholders: placeholders_of(passage),
+    hints: hinting.hints_of(passage),
+  }
 }
 
 pub spec fn placeholders_of(views: [View]) -> [Placeholder] {

@@ -5,6 +5,7 @@ import json { Json }
 import ./checking { Placeholder, Problem }
 import ./excerpts { Excerpt }
 import ./grammar
+import ./hinting { hints_of, text_inside, text_of }
 import ./notation { Piece }
 import ./numbering {
   Content, contents_in, contents_of, contents_within, placeholders_of, symbols_of,
@@ -59,8 +60,14 @@ pub spec fn is_numbered(segments: [Segment]) -> Bool {
 }
 
 pub spec fn contents(segments: [Segment]) -> [Content] {
-  segments.map(segment => Content { text: segment.text.bytes, placeholders: segment.placeholders })
+  segments.map(segment => Content {
+    text: segment.text.bytes,
+    placeholders: segment.placeholders,
+    hints: code_points(segment.hints),
+  })
 }
+
+pub spec fn code_points(hints: [Text]) -> [List<Int>] { hints.map(hint => utf8_chars(hint)) }
 
 // Lists the segments in document order, so a sentence comes before its footnotes. Placeholders are
 // numbered in document order too. Rebuilding relies on both.
@@ -83,26 +90,25 @@ fn collect<Tag: Owned>(
 ) {
   claim if is_numbered(old segments) { is_numbered(segments) }
   claim contents(segments) == contents(old segments) + contents_in(of_part(part))
+  claim excerpt.added.text == old excerpt.added.text + text_inside(of_part(part))
 
   match part {
     :text(text) => excerpt.add(text)
-    :sealed(_) => excerpt.add(" ")  // Protected text is kept out of hints too.
+    :sealed(_) => {}  // Protected text is kept out of hints too.
     :span(span) => collect_within(span.parts, anchor, edit segments, edit excerpt)
-    :container(container) => {
-      excerpt.add(" ")
-      for at, run in container.runs {
-        invariant contents(segments)
-          == contents(old segments)
-            + container.runs[..at].map(done => of_run(done)).flat_map(done => contents_of(done))
+    :container(container) => for at, run in container.runs {
+      spec done = container.runs[..at].map(earlier => of_run(earlier))
 
-        if run.is_passage {
-          collect_passage(run, anchor, edit segments, edit excerpt)
-        } else {
-          collect_within(run.parts, anchor, edit segments, edit excerpt)
-        }
+      invariant contents(segments)
+        == contents(old segments) + done.flat_map(stretch => contents_of(stretch))
+      invariant excerpt.added.text
+        == old excerpt.added.text + done.flat_map(stretch => text_of(stretch.views))
+
+      if run.is_passage {
+        collect_passage(run, anchor, edit segments, edit excerpt)
+      } else {
+        collect_within(run.parts, anchor, edit segments, edit excerpt)
       }
-
-      excerpt.add(" ")
     }
   }
 }
@@ -115,8 +121,20 @@ fn collect_within<Tag: Owned>(
 ) {
   claim if is_numbered(old segments) { is_numbered(segments) }
   claim contents(segments) == contents(old segments) + contents_within(of_parts(parts))
+  claim excerpt.added.text == old excerpt.added.text + text_of(of_parts(parts))
 
-  for part in parts { collect(part, anchor, edit segments, edit excerpt) }
+  for at, part in parts {
+    spec done = of_parts(parts[..at])
+
+    invariant contents(segments) == contents(old segments) + contents_within(done)
+    invariant excerpt.added.text == old excerpt.added.text + text_of(done)
+
+    prove of_parts(parts[..at + 1]) == done + [of_part(part)]
+    is_set_off = part is :container(_) | :sealed(_)
+    if is_set_off { excerpt.add(" ") }
+    collect(part, anchor, edit segments, edit excerpt)
+    if is_set_off { excerpt.add(" ") }
+  }
 }
 
 fn collect_passage<Tag: Owned>(
@@ -129,6 +147,8 @@ fn collect_passage<Tag: Owned>(
   claim if run.is_passage {
     contents(segments) == contents(old segments) + contents_of(of_run(run))
   }
+
+  claim excerpt.added.text == old excerpt.added.text + text_of(of_parts(run.parts))
 
   // The segment takes its place now, since drafting it adds those of its footnotes.
   id = segments.size
@@ -157,6 +177,8 @@ fn Draft.add<Tag: Owned>(
   claim if is_numbered(old segments) { is_numbered(segments) }
   claim contents(segments) == contents(old segments) + contents_within(of_parts(parts))
   claim @placeholders == old @placeholders + placeholders_of(of_parts(parts))
+  claim code_points(@hints) == code_points(old @hints) + hints_of(of_parts(parts))
+  claim excerpt.added.text == old excerpt.added.text + text_of(of_parts(parts))
   claim grammar.symbols_in(@pieces)
     == grammar.symbols_in(old @pieces) + symbols_of(of_parts(parts), old @placeholders.size)
 
@@ -165,6 +187,8 @@ fn Draft.add<Tag: Owned>(
 
     invariant contents(segments) == contents(old segments) + contents_within(done)
     invariant @placeholders == old @placeholders + placeholders_of(done)
+    invariant code_points(@hints) == code_points(old @hints) + hints_of(done)
+    invariant excerpt.added.text == old excerpt.added.text + text_of(done)
     invariant grammar.symbols_in(@pieces)
       == grammar.symbols_in(old @pieces) + symbols_of(done, old @placeholders.size)
 

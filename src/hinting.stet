@@ -1,0 +1,49 @@
+// The hints that a view should give. This is only for claims, and texts here are lists of code
+// points. A view has nothing from inside a protected element, so neither has a hint.
+
+import ./views { View }
+
+// One for each placeholder of a passage, in the order of their numbers.
+pub spec fn hints_of(views: [View]) -> [List<Int>] {
+  views.flat_map(view => match view {
+    :words(_) => []
+    :pair(pair) => [List<Int>()] + hints_of(pair.views)
+    :single(_) => [hint_for(text_inside(view))]
+  })
+}
+
+pub spec fn text_inside(view: View) -> [Int] {
+  match view {
+    :words(words) => utf8_chars(words)
+    :pair(pair) => text_of(pair.views)
+    :single(stretches) => stretches.flat_map(stretch => text_of(stretch.views))
+  }
+}
+
+// Each element but a pair has a space at its start and at its end.
+pub spec fn text_of(views: [View]) -> [Int] {
+  views.flat_map(view => {
+    if view is :single(_) { [' '] + text_inside(view) + [' '] } else { text_inside(view) }
+  })
+}
+
+pub spec fn hint_for(text: [Int]) -> [Int] { shortened(squeezed(text)) }
+
+pub spec fn shortened(text: [Int]) -> [Int] {
+  if text.size > 40 { text[..40] + ['…'] } else { text }
+}
+
+pub spec fn is_spacing(char: Int) -> Bool {
+  char == ' ' or char == '\t' or char == '\r' or char == '\n'
+}
+
+// A text's other characters, with one space between any two that had spacing between them.
+pub spec fn squeezed(text: [Int]) -> [Int] {
+  last = text.last() else return []
+  earlier = text[..text.size - 1]
+  done = squeezed(earlier)
+  if is_spacing(last) { return done }
+  if done.size > 0 and ends_in_gap(earlier) { done + [' ', last] } else { done + [last] }
+}
+
+pub spec fn ends_in_gap(text: [Int]) -> Bool { text.last() is some(char) and is_spacing(char) }
