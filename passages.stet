@@ -68,6 +68,13 @@ pub fn extract<Tag: Owned + Copy>(
   claim segments.contents(result.segments)
     == numbering.contents_in(views.of_document(document, role_of))
 
+  claim every segment in result.segments {
+    segment.hints.size == segment.placeholders.size
+      and every hint in segment.hints { hint.char_count() <= 41 }
+  } by {
+    segments.hints_fit(result.segments, views.of_part(result.root))
+  }
+
   root = outline.outline(document, role_of)
   found = segments.segments_of(root)
   Extraction { root, segments: found }

@@ -84,3 +84,47 @@ pub proof fn all_are_writable(views: [View], before: Int) {
     }
   }
 }
+
+pub spec fn hints_fit(content: Content) -> Bool {
+  content.hints.size == content.placeholders.size
+    and every hint in content.hints { hint.size <= 41 }
+}
+
+pub proof fn all_hints_fit(view: View) {
+  claim every content in contents_in(view) { hints_fit(content) }
+
+  match view {
+    :words(_) => {}
+    :pair(pair) => all_hints_fit_within(pair.views)
+    :single(stretches) => {
+      prove every stretch in stretches {
+        every content in contents_of(stretch) { hints_fit(content) }
+      } by {
+        passage_hints_fit(stretch.views)
+        all_hints_fit_within(stretch.views)
+      }
+    }
+  }
+}
+
+proof fn all_hints_fit_within(views: [View]) {
+  claim every content in contents_within(views) { hints_fit(content) }
+
+  prove every view in views {
+    every content in contents_in(view) { hints_fit(content) }
+  } by {
+    all_hints_fit(view)
+  }
+}
+
+proof fn passage_hints_fit(views: [View]) {
+  claim hinting.hints_of(views).size == placeholders_of(views).size
+  claim every hint in hinting.hints_of(views) { hint.size <= 41 }
+
+  if views.last() is some(last) {
+    earlier = views[..views.size - 1]
+    prove views == earlier + [last]
+    passage_hints_fit(earlier)
+    if last is :pair(pair) { passage_hints_fit(pair.views) }
+  }
+}

@@ -12,7 +12,7 @@ import ./numbering {
 }
 import ./outline { Part, Run }
 import ./rewrites
-import ./views { of_part, of_parts, of_run }
+import ./views { View, of_part, of_parts, of_run }
 
 // A passage, as it's shown to a translator or an editor.
 pub data Segment {
@@ -68,6 +68,21 @@ pub spec fn contents(segments: [Segment]) -> [Content] {
 }
 
 pub spec fn code_points(hints: [Text]) -> [List<Int>] { hints.map(hint => utf8_chars(hint)) }
+
+pub proof fn hints_fit(segments: [Segment], view: View) {
+  require contents(segments) == contents_in(view)
+  claim every id, segment in segments {
+    segment.hints.size == segment.placeholders.size
+      and every hint in segment.hints { hint.char_count() <= 41 }
+  } by {
+    numbering.all_hints_fit(view)
+    prove numbering.hints_fit(contents(segments)[id])
+    prove every at, hint in segment.hints { hint.char_count() <= 41 } by {
+      utf8_chars_size(hint.bytes)
+      prove code_points(segment.hints)[at].size <= 41
+    }
+  }
+}
 
 // Lists the segments in document order, so a sentence comes before its footnotes. Placeholders are
 // numbered in document order too. Rebuilding relies on both.
