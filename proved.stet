@@ -7,8 +7,8 @@ import ./src/likeness
 import ./src/outline { Part }
 import ./src/placing
 import ./src/protection { copies }
-import ./src/rewrites
-import ./src/segments
+import ./src/rewrites { Outcome }
+import ./src/segments { Segment }
 import ./src/views
 
 // The package is generic, so its proofs need a tag. This one can have any role.
@@ -95,6 +95,78 @@ pub fn carry_unedited(document: Element<Tag>, returned: [Rewrite]) -> Bool {
 
   proof placing.tokens_fix_the_tree<Tag>(:element(from_carried), :element(from_given), [], [])
   from_carried == from_given
+}
+
+spec fn differ_only_in_hints(first: [Segment], second: [Segment]) -> Bool {
+  first.size == second.size
+    and every id, segment in first { second[id] == Segment { ..segment, hints: second[id].hints } }
+}
+
+// `rebuild` is held to these rules for each segment's outcome, which ignore its hints.
+pub proof fn outcomes_ignore_hints(segment: Segment, hints: List<Text>, returned: [Rewrite]) {
+  spec other = Segment { ..segment, hints }
+
+  claim rewrites.is_usable(segment.id, segment, returned)
+    == rewrites.is_usable(other.id, other, returned)
+  claim every outcome: Outcome {
+    rewrites.is_due(outcome, segment, rewrites.texts_for(segment.id, segment, returned))
+      == rewrites.is_due(outcome, other, rewrites.texts_for(other.id, other, returned))
+  }
+}
+
+// So do the rules that `carry_over` is held to.
+pub proof fn carrying_ignores_hints(
+  lists: Carryover,
+  earlier: [Segment],
+  other_earlier: [Segment],
+  returned: [Rewrite],
+  edited: [Segment],
+  other_edited: [Segment],
+) {
+  require differ_only_in_hints(earlier, other_earlier), differ_only_in_hints(edited, other_edited)
+  require entitlement.is_right(lists, earlier, returned, edited)
+  claim entitlement.is_right(lists, other_earlier, returned, other_edited)
+
+  prove every i: Int {
+    entitlement.translation(earlier, returned, i)
+      == entitlement.translation(other_earlier, returned, i)
+  }
+
+  prove every i in -1..=earlier.size {
+    every j in -1..=edited.size {
+      likeness.is_candidate(earlier, i, edited, j)
+        == likeness.is_candidate(other_earlier, i, other_edited, j)
+    }
+  }
+
+  prove likeness.read_same_throughout(earlier, edited)
+    == likeness.read_same_throughout(other_earlier, other_edited)
+  prove every i in 0..earlier.size {
+    every j in 0..edited.size {
+      likeness.score(earlier, i, edited, j) == likeness.score(other_earlier, i, other_edited, j)
+    }
+  }
+
+  prove every i in 0..earlier.size {
+    every j in 0..edited.size {
+      likeness.counts(earlier, i, edited, j) == likeness.counts(other_earlier, i, other_edited, j)
+    }
+  }
+
+  prove every j: Int {
+    entitlement.is_doubtful(earlier, edited, j)
+      == entitlement.is_doubtful(other_earlier, other_edited, j)
+  }
+
+  prove every rewrite in lists.carried {
+    every i in 0..earlier.size {
+      if entitlement.is_carried_from(i, rewrite.text, earlier, returned, edited, rewrite.id) {
+        entitlement.is_carried_from(
+          i, rewrite.text, other_earlier, returned, other_edited, rewrite.id,
+        )
+      }
+    }
+  }
 }
 
 spec fn is_protected(tag: Tag) -> Bool { tag.role is :protected_inline | :protected_block }
