@@ -50,8 +50,8 @@ placeholder like any other, which a rewrite may move out of that element or into
 ## Segments and rewrites
 
 `extract` gives the segments in document order. Each has an `id`, a `text`, the kinds of its
-`placeholders`, and for a caption or a footnote, an `anchor` that says which sentence it's in. A
-brace that's part of the words is doubled, as `{{` or `}}`.
+`placeholders`, their `hints`, and for a caption or a footnote, an `anchor` that says which sentence
+it's in. A brace that's part of the words is doubled, as `{{` or `}}`.
 
 A `Rewrite` has the segment's `id`, its `source` text and the new `text`, and `segment.rewritten`
 makes one. Both types can be sent as JSON. The same document always gives the same segments, so
@@ -84,6 +84,57 @@ It returns:
   `not_returned`, or its rewrites were `conflicting`.
 - `unmatched`, the rewrites whose id and source fit no segment. If there are any, suspect that the
   document has been edited.
+
+## Hints
+
+A translator who sees `Press {1/}` can't tell a button's picture from a footnote. So a segment's
+`hints` has a short text for each placeholder, in the order of their numbers:
+
+```stet
+import json
+import scope/passages { Element, Role, element }
+
+fn role_of(tag: Text) -> Role {
+  match tag {
+    "a" => :inline
+    "img" => :embedded
+    else => :block
+  }
+}
+
+fn main() {
+  icon = element<Text>("img", [:text("the Save icon")])
+  link = element<Text>("a", [:text("your work")])
+  document = Element<Text> { tag: "p", children: [:text("Press "), icon, :text(" to keep "), link] }
+
+  for segment in passages.extract(document, role_of).segments {
+    Console.print("{segment.text} {json.encode(segment.hints)}")
+  }
+}
+```
+
+It prints:
+
+```text
+Press {1/} to keep {2}your work{/2} ["the Save icon",""]
+the Save icon []
+```
+
+A pair's hint is empty, since its words are in the segment. A single placeholder's is the text
+inside its element, at any depth:
+
+- The start and the end of an element within it each count as a space, unless that's an `inline` or
+  `optional_inline` element with children.
+- Protected text is left out. A protected element's own hint is empty, and inside another element it
+  only counts as a space.
+- Each run of spaces, tabs, carriage returns and line feeds becomes one space, and is dropped at
+  either end.
+- If that's longer than 40 code points, the hint is the first 40 and "…".
+
+A hint is plain text, so its braces aren't doubled. It's only there to be read: captions and
+footnotes are translated as segments of their own, and hints never affect which rewrites are
+accepted, what's rebuilt or what's carried over. In JSON, they're a list of strings named `hints`. A
+segment that was saved without that list loads with no hints, so check its size before you index it.
 
 ## Carrying translations over an edit
 
@@ -171,11 +222,13 @@ Proved, for every document and whatever rewrites come back:
 
 - Returning every segment unchanged rebuilds an equal tree, with nothing kept or unmatched.
 - Protected content isn't exposed. Two documents that differ only inside protected elements, or in
-  tags that have the same role, give segments with the same texts and placeholders.
+  tags that have the same role, give segments with the same texts, placeholders and hints.
 - Protected content isn't altered. Each protected element is in the rebuilt tree, with its tag and
   all that's inside it, exactly as many times as it was in the document.
 - There's a segment for each passage, in document order, with that passage's words and placeholders.
   Its text reads back as those, so words that look like a placeholder stay words.
+- Each placeholder has exactly one hint, which is the one described above, and has at most 41 code
+  points. The rules for accepting and carrying rewrites give the same answers whatever the hints are.
 - A new text is accepted exactly when it breaks none of the rules above, so never when it's blank or
   empties a required pair. If it's empty or all whitespace, its fault is given as `blank`.
 - If every text that comes back is empty or all whitespace, the rebuilt tree is an equal one.
@@ -204,6 +257,7 @@ Where the proofs stop:
 |-|-|
 | views.stet | What may be shown of a document, and where its passages end |
 | numbering.stet | The segments that it gives |
+| hinting.stet | Their hints |
 | grammar.stet | What a segment's text means |
 | holding.stet | When a text, or a pair in it, holds something |
 | checking.stet, rewrites.stet | Which rewrites are accepted, and when a reason is true |
@@ -220,7 +274,7 @@ Only tested:
   The proofs judge that by a segment's text.
 - That `problem_with` finds no fault in a segment's own text.
 - That reordering the rewrites changes nothing but the order of `left_over`.
-- The JSON forms, and the wording of messages.
+- The JSON forms, including a segment that was saved without hints, and the wording of messages.
 
 The tests also compare the segments, the reports and the rebuilt tree with a plain model, on random
 documents whose rewrites are reordered, faulty, blank, missing, repeated, conflicting or stale. That
