@@ -101,7 +101,6 @@ pub proof fn all_hints_fit(view: View) {
         every content in contents_of(stretch) { hints_fit(content) }
       } by {
         passage_hints_fit(stretch.views)
-        all_hints_fit_within(stretch.views)
       }
     }
   }
@@ -123,7 +122,6 @@ proof fn passage_hints_fit(views: [View]) {
 
   if views.last() is some(last) {
     earlier = views[..views.size - 1]
-    prove views == earlier + [last]
     passage_hints_fit(earlier)
     if last is :pair(pair) { passage_hints_fit(pair.views) }
   }

@@ -77,10 +77,6 @@ pub proof fn hints_fit(segments: [Segment], view: View) {
   } by {
     numbering.all_hints_fit(view)
     prove numbering.hints_fit(contents(segments)[id])
-    prove every at, hint in segment.hints { hint.char_count() <= 41 } by {
-      utf8_chars_size(hint.bytes)
-      prove code_points(segment.hints)[at].size <= 41
-    }
   }
 }
 
