@@ -134,7 +134,7 @@ inside its element, at any depth:
 A hint is plain text, so its braces aren't doubled. It's only there to be read: captions and
 footnotes are translated as segments of their own, and hints never affect which rewrites are
 accepted, what's rebuilt or what's carried over. In JSON, they're a list of strings named `hints`. A
-segment that was saved without that list loads with no hints, so check its size before you index it.
+segment that was saved without that list loads with no hints, so don't count on one being there.
 
 ## Carrying translations over an edit
 
@@ -228,7 +228,8 @@ Proved, for every document and whatever rewrites come back:
 - There's a segment for each passage, in document order, with that passage's words and placeholders.
   Its text reads back as those, so words that look like a placeholder stay words.
 - Each placeholder has exactly one hint, which is the one described above, and has at most 41 code
-  points. The rules for accepting and carrying rewrites give the same answers whatever the hints are.
+  points.
+- The rules for accepting and carrying rewrites give the same answers whatever the hints are.
 - A new text is accepted exactly when it breaks none of the rules above, so never when it's blank or
   empties a required pair. If it's empty or all whitespace, its fault is given as `blank`.
 - If every text that comes back is empty or all whitespace, the rebuilt tree is an equal one.

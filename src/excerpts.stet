@@ -6,6 +6,7 @@ import ./hinting { ends_in_gap, hint_for, is_spacing, shortened, squeezed }
 
 const max_kept = 40
 
+// The code points of all the text that an excerpt was given, which only proofs keep.
 pub spec data Added { text: List<Int> }
 
 // The hint for all the text that's been added so far. `length` counts its characters.
@@ -62,6 +63,7 @@ fn Excerpt.add_char(edit self, char: Char) {
   @added = proof_only(Added { text: @added.text + [Int(char)] })
 }
 
+// The character after the last one that's kept becomes "…", and later ones are dropped.
 fn push(edit hint: Text, edit length: Int, char: Char) {
   proved require length == utf8_chars(hint).size <= max_kept + 1
   claim utf8_chars(hint) == shortened(utf8_chars(old hint) + [Int(char)]) or old length > max_kept

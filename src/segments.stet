@@ -91,8 +91,8 @@ pub fn segments_of<Tag: Owned>(root: Part<Tag>) -> List<Segment> {
   segments
 }
 
-// This and the functions below also add the text that they pass to `excerpt`, which makes the hint
-// for the element that it's in.
+// This and the functions below also add the text inside their parts to `excerpt`. That makes the
+// hint for the nearest placeholder around them, and is unused if there's none.
 fn collect<Tag: Owned>(
   part: Part<Tag>,
   anchor: Anchor?,
