@@ -63,9 +63,10 @@ edit, use `carry_over`, which is described below.
 A rewrite may reorder and nest its placeholders freely. It's rejected if it loses a required one,
 invents or repeats one, crosses two pairs, closes a pair before opening it, or has a stray brace.
 
-It's also rejected if it leaves nothing to see. A stretch of text *holds something* if, at any
-depth, it has a single placeholder or a character that isn't whitespace. No-break and zero-width
-spaces are whitespace, and a pair's own two marks count for nothing.
+It's also rejected if it leaves the passage or a required pair with nothing in it. A stretch of text
+*holds something* if, at any depth, it has a single placeholder or a character that isn't
+whitespace. No-break and zero-width spaces are whitespace, and a pair's own two marks count for
+nothing.
 
 - `blank`: the whole text holds nothing. One that's empty or all whitespace is always reported as
   this, even if it loses placeholders, so you can tell "not translated yet" from a mistake. To
@@ -221,21 +222,23 @@ Carrying has two limits:
 Proved, for every document and whatever rewrites come back:
 
 - Returning every segment unchanged rebuilds an equal tree, with nothing kept or unmatched.
-- Protected content isn't exposed. Two documents that differ only inside protected elements, or in
-  tags that have the same role, give segments with the same texts, placeholders and hints.
+- Protected content isn't exposed. Changing what's inside a protected element changes no segment's
+  text, placeholders or hints. Nor does changing any tag to another with the same role.
 - Protected content isn't altered. Each protected element is in the rebuilt tree, with its tag and
-  all that's inside it, exactly as many times as it was in the document.
+  all that's inside it, exactly as many times as it was in the document. It moves if its
+  placeholder does.
 - There's a segment for each passage, in document order, with that passage's words and placeholders.
   Its text reads back as those, so words that look like a placeholder stay words.
 - Each placeholder has exactly one hint, which is the one described above, and has at most 41 code
   points.
-- The rules for accepting and carrying rewrites give the same answers whatever the hints are.
-- A new text is accepted exactly when it breaks none of the rules above, so never when it's blank or
-  empties a required pair. If it's empty or all whitespace, its fault is given as `blank`.
+- Hints make no difference to which rewrites are accepted or carried over.
+- A changed text is accepted exactly when it breaks no rule under "Segments and rewrites", and no
+  different text came back for the same segment. So it's never accepted when it's blank or empties a
+  required pair. If it's empty or all whitespace, its fault is given as `blank`.
 - If every text that comes back is empty or all whitespace, the rebuilt tree is an equal one.
-- Whether a segment is accepted depends only on its own rewrites. It's listed in `kept`, once and in
-  order, exactly when it isn't, and the reason given is true of it. `unmatched` has exactly the
-  rewrites whose id and source fit no segment.
+- One segment's rewrites never decide whether another's are accepted.
+- `kept` lists exactly the segments with no accepted rewrite, once each, in order and with a true
+  reason. `unmatched` has exactly the rewrites whose id and source fit no segment.
 - Every accepted rewrite replaces its own passage, even in a footnote of a rejected sentence, and
   each placeholder becomes the markup that it was sent out for. Nothing else in the tree changes.
 - `carry_over`'s four lists have exactly the items described above, in order. So a translation only
@@ -248,11 +251,15 @@ Proved, for every document and whatever rewrites come back:
 
 Where the proofs stop:
 
-- The package is generic, and they're checked for a sample tag that can have any role (proved.stet),
-  and for the tags in demo/ and test/. They can't say that your `role_of` protects the right
-  elements, or that it doesn't panic.
-- They hold the code to definitions that only claims use, so a mistake in one of those would be
-  missed unless it broke another claim or a test. These are the ones to read:
+- A rewrite's own passage is whichever one has its id and source. Nothing proves that it was made
+  for this version of the document, so after an edit, use `carry_over`.
+- A text that isn't blank may still show a reader nothing. A direction mark or a soft hyphen is
+  enough to fill a passage or a link. So is any single placeholder, even if all the words are gone.
+- The package is generic, and the proofs are checked for a sample tag that can have any role
+  (proved.stet), and for the tags in demo/ and test/. They can't say that your `role_of` protects
+  the right elements, or that it doesn't panic.
+- The proofs compare the code with a separate statement of each rule. A mistake in one of those
+  would be missed unless it broke another claim or a test. These are the ones to read:
 
 | File in src/ | Defines |
 |-|-|
@@ -271,8 +278,8 @@ Only tested:
 
 - Anchors, and that they don't depend on protected content.
 - That a changed passage has no empty or neighboring text nodes.
-- That no element but an optional one is left with nothing in it, judging by the two trees alone.
-  The proofs judge that by a segment's text.
+- That an element that held something still does in the rebuilt tree, unless it's optional. What's
+  proved is the same rule for a segment's text and its required pairs.
 - That `problem_with` finds no fault in a segment's own text.
 - That reordering the rewrites changes nothing but the order of `left_over`.
 - The JSON forms, including a segment that was saved without hints, and the wording of messages.
