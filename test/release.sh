@@ -1,0 +1,27 @@
+#!/bin/sh
+# Releases a program that has added the package. A release proves some of the package's claims again
+# for the program's own `role_of`, so this can fail even if they're all proved here.
+set -eu
+
+package=$PWD
+folder=$(mktemp -d)
+trap 'rm -rf "$folder"' EXIT
+cd "$folder"
+stet new . tool empty
+stet add "$package" scope/passages
+
+# This is README.md's first example, but it looks each tag's role up in a table.
+awk '
+  /^```/ { fences += 1; next }
+  fences == 1 && !/^fn role_of/ { print }
+' "$package/README.md" > src/main.stet
+cat >> src/main.stet <<'END'
+
+const roles: Map<Text, Role> = Map.of_pairs([("doc", :block), ("p", :block), ("b", :inline)])
+
+fn role_of(tag: Text) -> Role { roles[tag] }
+END
+
+stet release
+out/main > printed
+printf '%s\n' 'The {1}red{/1} car' 'La voiture ' | diff - printed
