@@ -290,6 +290,10 @@ each single placeholder is put back exactly once is checked on every call, as we
 Carrying is compared with a model that scores every pair of segments, on random edits, and
 test/readme.sh runs this page's examples.
 
+Your release proves some of the package's claims again, for your own tags and `role_of`. That may be
+a function that would panic on a tag that you never use, as `roles[tag]` does. test/release.sh
+releases such a program, and slow/release_any_role_of.sh tries other kinds.
+
 Carrying between two versions of 200,000 segments takes under a second, even if all read the same.
 
 Extracting and rebuilding 500,000 short paragraphs takes about two seconds. Both recurse over the

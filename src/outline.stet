@@ -56,7 +56,7 @@ fn container_of<Tag: Owned + Copy>(
 
   claim identical(original(:container(result)), :element(element))
   claim result.runs.map(run => views.of_run(run)) == views.stretches(siblings)
-  claim if not views.is_protected(role_of(element.tag)) {
+  claim if not views.is_protected(views.role_for(element.tag, role_of)) {
     seals(:container(result), :element(element), role_of)
   }
 
@@ -72,7 +72,7 @@ fn container_of<Tag: Owned + Copy>(
       == runs.map(run => views.of_run(run))
         + if pending.is_empty() { [] } else { [views.stretch(views.of_parts(pending))] }
     invariant every wanted: Element<Tag> {
-      if views.is_protected(role_of(wanted.tag)) {
+      if views.is_protected(views.role_for(wanted.tag, role_of)) {
         (every run in runs { stays_shut_among(wanted.tag, run.parts) })
           and stays_shut_among(wanted.tag, pending)
           and runs.sum(run => sealed_among(wanted, run.parts)) + sealed_among(wanted, pending)

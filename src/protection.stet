@@ -51,7 +51,7 @@ pub spec fn seals<Tag: Owned + Copy>(
   role_of: pure fn(Tag) -> Role,
 ) -> Bool {
   every wanted: Element<Tag> {
-    if views.is_protected(role_of(wanted.tag)) {
+    if views.is_protected(views.role_for(wanted.tag, role_of)) {
       stays_shut(wanted.tag, part) and sealed_copies(wanted, part) == copies(wanted, node)
     }
   }

@@ -17,8 +17,20 @@ pub spec data Sibling { view: View, is_block: Bool }
 
 pub spec fn is_protected(role: Role) -> Bool { role is :protected_inline | :protected_block }
 
+// What `role_of` returns for a tag. A spec has to cover the tags that it would panic on too, and
+// any role will do for those, since `extract` then doesn't return.
+//
+// Specs only call `role_of` through this. A caller's release proves them again for its own
+// function, and would otherwise have to show that no tag at all can make one of its guards fail.
+pub spec fn role_for<Tag: Owned>(tag: Tag, role_of: pure fn(Tag) -> Role) -> Role {
+  returned_role(tag, role_of) else :block
+}
+
+// To a proof, an ordinary function's optional result is none if the call doesn't return.
+fn returned_role<Tag: Owned>(tag: Tag, role_of: pure fn(Tag) -> Role) -> Role? { role_of(tag) }
+
 pub spec fn of_document<Tag: Owned>(root: Element<Tag>, role_of: pure fn(Tag) -> Role) -> View {
-  if is_protected(role_of(root.tag)) { return :single([]) }
+  if is_protected(role_for(root.tag, role_of)) { return :single([]) }
   :single(stretches(root.children.map(child => of_node(child, role_of))))
 }
 
@@ -26,7 +38,7 @@ pub spec fn of_node<Tag: Owned>(node: Node<Tag>, role_of: pure fn(Tag) -> Role) 
   match node {
     :text(text) => Sibling { view: :words(text.bytes), is_block: false }
     :element(element) => {
-      role = role_of(element.tag)
+      role = role_for(element.tag, role_of)
       is_block = role is :block | :protected_block
       if is_protected(role) { return Sibling { view: :single([]), is_block } }
 
