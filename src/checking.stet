@@ -2,6 +2,7 @@
 // can't leave the passage or a required pair with nothing in it.
 
 import json { Json }
+import ./braces { braces_among }
 import ./grammar { Symbol, has_stray, marks_among, meaning, symbols_in }
 import ./holding { holds_something, inside }
 import ./notation { Mark, Piece }
@@ -41,8 +42,25 @@ pub spec fn is_sound(text: Str, source: Str, placeholders: [Placeholder]) -> Boo
   symbols = meaning(text.bytes)
   not has_stray(symbols)
     and is_acceptable(marks_among(symbols), placeholders)
+    and (every number in 1..=placeholders.size {
+      not garbles(number, symbols, source, placeholders)
+    })
     and holds_something(symbols)
     and every number in 1..=placeholders.size { not empties(number, symbols, source, placeholders) }
+}
+
+// The pair is left out, and the words have gained braces, so its marks may be among them.
+pub spec fn garbles(
+  number: Int,
+  symbols: [Symbol],
+  source: Str,
+  placeholders: [Placeholder],
+) -> Bool {
+  sent = meaning(source.bytes)
+  1 <= number <= placeholders.size
+    and placeholders[number - 1] != :single
+    and not marks_among(symbols).any(mark => mark is :open(n) | :close(n) and n == number)
+    and braces_among(symbols) > if has_stray(sent) { 0 } else { braces_among(sent) }
 }
 
 pub spec fn empties(
@@ -149,6 +167,7 @@ pub spec fn has_problem(
     :blank => not has_stray(symbols) and not holds_something(symbols)
     :emptied(number) => comes_before(marks_among(symbols), :open(number), :close(number))
       and empties(number, symbols, source, placeholders)
+    :lost(:open(number)) if garbles(number, symbols, source, placeholders) => true
     else => is_true_of(problem, marks_among(symbols), placeholders)
   }
 }

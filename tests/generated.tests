@@ -21,6 +21,8 @@ const wordings: List<Text> = [
   "long enough\r\n\tto be cut ",
   `{`,
   `}`,
+  "\u{ff5b}",
+  "\u{ff5d}",
   "1",
   "/",
   `{1/}`,
@@ -29,6 +31,10 @@ const wordings: List<Text> = [
 
 fn is_whitespace(text: Str) -> Bool {
   text.char_list().all(c => c is ' ' | '\t' | '\r' | '\n' | '\u{a0}' | '\u{200b}')
+}
+
+fn brace_count(text: Str) -> Int {
+  text.char_list().count(c => c is '{' | '}' | '\u{ff5b}' | '\u{ff5d}')
 }
 
 fn random_words(edit rng: Rng) -> Text { wordings[rng.below(wordings.size)] }
@@ -163,7 +169,7 @@ fn Model.edited(edit self, original: [Token]) -> List<Token> {
     if tokens.is_empty() { break }
     at = @rng.below(tokens.size)
     token = copy tokens[at]
-    match @rng.below(17) {
+    match @rng.below(19) {
       0 => _ = tokens.remove(at)
       1 => tokens.push(token)
       2 => if token is :start(element) { tokens[at] = :whole(element) }
@@ -177,6 +183,11 @@ fn Model.edited(edit self, original: [Token]) -> List<Token> {
       10 => tokens = [:words(random_words(edit @rng))]
       11 | 12 => if token is :start(element) and tokens.find(:end(element)) is some(end) {
         tokens.swap(min(at + 1, end), end)
+      }
+      13 | 14 => if token is :start(element) and tokens.find(:end(element)) is some(end) {
+        // The pair's marks turn into words, which may or may not have braces.
+        tokens[at] = :words(random_words(edit @rng))
+        tokens[end] = :words(random_words(edit @rng))
       }
       else => tokens.swap(at, @rng.below(tokens.size))
     }
@@ -204,6 +215,14 @@ fn emptied_in(tokens: [Token], original: [Token]) -> List<Element<Tag>> {
     .filter(pair => is_filled(pair, original) and not is_filled(pair, tokens))
 }
 
+fn gains_braces(tokens: [Token], original: [Token]) -> Bool {
+  braces_in(tokens) > braces_in(original)
+}
+
+fn braces_in(tokens: [Token]) -> Int {
+  tokens.sum(token => if token is :words(words) { brace_count(words) } else { 0 })
+}
+
 fn is_sound(tokens: [Token], original: [Token]) -> Bool {
   if not holds_something(tokens) or not emptied_in(tokens, original).is_empty() { return false }
 
@@ -213,7 +232,12 @@ fn is_sound(tokens: [Token], original: [Token]) -> Bool {
   }
 
   for token in original {
-    is_required = token is :whole(_) or (token is :start(element) and element.tag.role == :inline)
+    is_required = match token {
+      :whole(_) => true
+      :start(element) => element.tag.role == :inline or gains_braces(tokens, original)
+      else => false
+    }
+
     if is_required and not marks.has(token) { return false }
   }
 
@@ -262,7 +286,8 @@ fn problems_of(tokens: [Token], original: [Token]) -> List<Problem> {
     is_left_out = mark is :open(n) | :close(n)
       and placeholders_of(original)[n - 1] == :optional_pair
       and not (marks.has(:open(n)) or marks.has(:close(n)))
-    if not marks.has(mark) and not is_left_out { problems.push(:lost(mark)) }
+    is_allowed = is_left_out and not gains_braces(tokens, original)
+    if not marks.has(mark) and not is_allowed { problems.push(:lost(mark)) }
   }
 
   problems
@@ -505,6 +530,37 @@ test "no element but an optional one is left with nothing in it" (seed: Int) {
     for element in before {
       if element.tag.role != :optional_inline and shows_something(element, pairs) {
         expect after.any(other => other.tag == element.tag and shows_something(other, pairs))
+      }
+    }
+  }
+}
+
+fn braces_shown(element: Element<Tag>) -> Int {
+  element.children.sum(child => match child {
+    :text(text) => brace_count(text)
+    :element(inner) => braces_shown(inner)
+  })
+}
+
+// Writes the two marks of a pair with other brackets, as a tool or a keyboard might.
+fn with_damaged_pair(segment: Segment, number: Int, edit rng: Rng) -> Rewrite {
+  lefts: List<Str> = [`{{`, `{{ `, "\u{ff5b}", ""]
+  rights: List<Str> = [`}}`, ` }}`, "\u{ff5d}", ""]
+  left = lefts[rng.below(lefts.size)]
+  right = rights[rng.below(rights.size)]
+  text = segment.text.replace("\{{number}}", "{left}{number}{right}")
+  segment.rewritten(text.replace("\{/{number}}", "{left}/{number}{right}"))
+}
+
+test "no rewrite turns an element into braces that readers see" (seed: Int) {
+  var rng = random.new(seed)
+  document = random_document(edit rng)
+  extraction = passages.extract(document, role_of)
+  for segment in extraction.segments {
+    for number in 1..=segment.placeholders.size {
+      after = extraction.rebuild([with_damaged_pair(segment, number, edit rng)]).document
+      if braces_shown(after) > braces_shown(document) {
+        expect elements_in(after).size == elements_in(document).size
       }
     }
   }
