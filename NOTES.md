@@ -24,6 +24,7 @@
 12. Every extracted segment has exactly one hint for each placeholder, and none is longer than 41
     characters.
 13. Hints never affect which rewrites are accepted, what's rebuilt or what's carried over.
+14. A rewrite that drops a pair and gains braces among its words never reaches my document.
 
 ## Other rules
 - A stretch with no words of its own, only whitespace and markup, isn't a segment.
@@ -44,7 +45,8 @@
 - An optional pair may come back empty, and gives an empty element. So may a required pair that held
   nothing when it was sent out.
 - If a caller builds a `Segment` whose own text has a stray brace, `problem_with` finds no pair
-  emptied in it, but checks every other rule. `extract` never gives such a segment.
+  emptied in it and counts no braces among its words, but checks every other rule. `extract` never
+  gives such a segment.
 - Several rewrites of one segment count as one if their texts are equal. Otherwise they're
   conflicting, even if one of them is blank, and none is applied.
 - In a changed passage, neighboring text nodes are joined and empty ones are dropped.

@@ -63,6 +63,12 @@ edit, use `carry_over`, which is described below.
 A rewrite may reorder and nest its placeholders freely. It's rejected if it loses a required one,
 invents or repeats one, crosses two pairs, closes a pair before opening it, or has a stray brace.
 
+Marks that come back damaged, as in `Soyez {{1}}vite{{/1}}`, would be printed as words. So the braces
+among a text's words are counted: each `{{`, `}}`, `｛` (U+FF5B) and `｝` (U+FF5D) counts as one. A
+rewrite that has more of them than the text that was sent out may not leave out any pair, even an
+optional one. If it does, it's rejected as having `lost` a pair that it left out. Other look-alikes,
+such as `[1]`, aren't noticed.
+
 It's also rejected if it leaves the passage or a required pair with nothing in it. A stretch of text
 *holds something* if, at any depth, it has a single placeholder or a character that isn't
 whitespace. No-break and zero-width spaces are whitespace, and a pair's own two marks count for
@@ -233,8 +239,8 @@ Proved, for every document and whatever rewrites come back:
   points.
 - Hints make no difference to which rewrites are accepted or carried over.
 - A changed text is accepted exactly when it breaks no rule under "Segments and rewrites", and no
-  different text came back for the same segment. So it's never accepted when it's blank or empties a
-  required pair. If it's empty or all whitespace, its fault is given as `blank`.
+  different text came back for the same segment. So it's never accepted when it's blank, empties a
+  required pair, or gains braces and leaves out a pair. If it's empty or all whitespace, its fault is given as `blank`.
 - If every text that comes back is empty or all whitespace, the rebuilt tree is an equal one.
 - One segment's rewrites never decide whether another's are accepted.
 - `kept` lists exactly the segments with no accepted rewrite, once each, in order and with a true

@@ -1,11 +1,34 @@
 // Counts the braces among a text's words. New ones may be what's left of a pair's damaged marks.
 
-import ./grammar { Symbol }
+import ./grammar { Symbol, symbols_in }
 import ./holding { bytes_among }
+import ./notation { Piece }
 
 // The last two are the full-width braces.
 pub spec fn is_brace(char: Int) -> Bool { char is 0x7b | 0x7d | 0xff5b | 0xff5d }
 
 pub spec fn braces_among(symbols: [Symbol]) -> Int {
   utf8_chars(bytes_among(symbols)).count(char => is_brace(char))
+}
+
+pub fn count(pieces: [Piece]) -> Int {
+  claim result == braces_among(symbols_in(pieces))
+
+  joined_words(pieces).char_list().count(char => char is '{' | '}' | '\u{ff5b}' | '\u{ff5d}')
+}
+
+fn joined_words(pieces: [Piece]) -> Text {
+  claim result.bytes == bytes_among(symbols_in(pieces))
+
+  var joined = ""
+  for at, piece in pieces {
+    invariant joined.bytes == bytes_among(symbols_in(pieces[..at]))
+
+    if piece is :words(words) {
+      proof holding.words_are_their_bytes(words.bytes)
+      joined.add(words)
+    }
+  }
+
+  joined
 }

@@ -7,7 +7,8 @@ import ./grammar { Symbol, has_stray, marks_among, meaning, symbols_in }
 import ./holding { holds_something, inside }
 import ./notation { Mark, Piece }
 
-// What a number in a segment stands for. Only an optional pair may be left out of a rewrite.
+// What a number in a segment stands for. Only an optional pair may be left out of a rewrite, and
+// only if the rewrite has no more braces among its words than the segment does.
 pub type Placeholder = pair | optional_pair | single
 
 pub Placeholder is Json
@@ -49,7 +50,7 @@ pub spec fn is_sound(text: Str, source: Str, placeholders: [Placeholder]) -> Boo
     and every number in 1..=placeholders.size { not empties(number, symbols, source, placeholders) }
 }
 
-// The pair is left out, and the words have gained braces, so its marks may be among them.
+// An optional pair is left out, and the words have gained braces, so its marks may be among them.
 pub spec fn garbles(
   number: Int,
   symbols: [Symbol],
@@ -58,8 +59,8 @@ pub spec fn garbles(
 ) -> Bool {
   sent = meaning(source.bytes)
   1 <= number <= placeholders.size
-    and placeholders[number - 1] != :single
-    and not marks_among(symbols).any(mark => mark is :open(n) | :close(n) and n == number)
+    and placeholders[number - 1] == :optional_pair
+    and not marks_among(symbols).has(:open(number))
     and braces_among(symbols) > if has_stray(sent) { 0 } else { braces_among(sent) }
 }
 
@@ -212,9 +213,36 @@ pub fn checked_pieces(text: Str, source: Str, placeholders: [Placeholder]) -> Li
 
   pieces = notation.read(text) catch stray { fail :stray_brace(stray.offset) }
   check(marks_in(pieces), placeholders)
+  if garbled_pair(pieces, source, placeholders) is some(number) { fail :lost(:open(number)) }
   if not holding.has_something(pieces) { fail :blank }
   if emptied_pair(pieces, source, placeholders) is some(number) { fail :emptied(number) }
   pieces
+}
+
+fn garbled_pair(pieces: [Piece], source: Str, placeholders: [Placeholder]) -> Int? {
+  spec symbols = symbols_in(pieces)
+
+  claim match result {
+    some(number) => garbles(number, symbols, source, placeholders)
+    none => every number in 1..=placeholders.size {
+      not garbles(number, symbols, source, placeholders)
+    }
+  }
+
+  if not placeholders.has(:optional_pair) { return none }
+  brace_count = braces.count(pieces)
+  if brace_count == 0 { return none }
+
+  // Only a segment that `extract` didn't make can be unreadable, and then it excuses no brace.
+  sent = notation.read(source) catch _ { List<Piece>() }
+  if brace_count <= braces.count(sent) { return none }
+
+  used = Set.of(marks_in(pieces))
+  for i, placeholder in placeholders {
+    if placeholder == :optional_pair and not used.has(:open(i + 1)) { return i + 1 }
+  }
+
+  none
 }
 
 fn emptied_pair(pieces: [Piece], source: Str, placeholders: [Placeholder]) -> Int? {

@@ -1,8 +1,9 @@
 // A rewrite that suits one segment suits any that reads the same. This is only for claims.
 //
 // The texts of two such segments are equal once all their spacing is taken out. That leaves the
-// marks as they were, and a pair holds something afterward exactly if it did before.
+// marks and the braces as they were, and a pair holds something afterward exactly if it did before.
 
+import ./braces { braces_among, is_brace }
 import ./carrying { Carryover }
 import ./checking
 import ./entitlement
@@ -67,6 +68,9 @@ proof fn suits_both(text: Str, made_for: Segment, other: Segment) {
     pair_holds_as_much(number, first)
     pair_holds_as_much(number, second)
   }
+
+  has_as_many_braces(first)
+  has_as_many_braces(second)
 }
 
 pub proof fn all_are_written(view: View) {
@@ -155,6 +159,15 @@ proof fn pair_holds_as_much(number: Int, symbols: [Symbol]) {
   words_are_utf8([], within)
   spacing_shows_nothing(bytes_among(within))
   unspacing_keeps_the_rest(within)
+}
+
+proof fn has_as_many_braces(symbols: [Symbol]) {
+  require is_utf8(spelled(symbols))
+  claim braces_among(symbols) == braces_among(unspaced_symbols(symbols))
+
+  words_are_utf8([], symbols)
+  spacing_shows_nothing(bytes_among(symbols))
+  unspacing_keeps_the_rest(symbols)
 }
 
 proof fn unspacing_keeps_the_rest(symbols: [Symbol]) {
@@ -247,10 +260,13 @@ spec fn shows_something(text: [u8]) -> Bool {
   utf8_chars(text).any(char => not is_blank_char(char))
 }
 
+spec fn brace_count(text: [u8]) -> Int { utf8_chars(text).count(char => is_brace(char)) }
+
 proof fn spacing_shows_nothing(text: [u8]) {
   require is_utf8(text)
   decreases text.size
   claim shows_something(unspaced(text)) == shows_something(text)
+  claim brace_count(unspaced(text)) == brace_count(text)
 
   at = text.find_where(byte => is_spacing(byte)) else {
     prove unspaced(text) == text

@@ -559,9 +559,8 @@ test "no rewrite turns an element into braces that readers see" (seed: Int) {
   for segment in extraction.segments {
     for number in 1..=segment.placeholders.size {
       after = extraction.rebuild([with_damaged_pair(segment, number, edit rng)]).document
-      if braces_shown(after) > braces_shown(document) {
-        expect elements_in(after).size == elements_in(document).size
-      }
+      expect braces_shown(after) <= braces_shown(document)
+        or elements_in(after).size == elements_in(document).size
     }
   }
 }

@@ -237,6 +237,12 @@ test "a segment that was sent as JSON knows which of its pairs held something" {
   expect segment.problem_with(`{1}Salut{/1}{2}{/2}`) == :emptied(2)
 }
 
+test "a segment whose own text is damaged excuses no brace" {
+  segment = Segment { id: 0, text: `{1}Hi{/1} {{ {`, placeholders: [:optional_pair] }
+  expect segment.problem_with("Salut") is none
+  expect segment.problem_with(`Salut {{`) == :lost(:open(1))
+}
+
 test "a segment whose own text is damaged still checks a rewrite's placeholders" {
   text = each(`{1}Hi{/1} {`, `{/1}Hi{1}`, `{1}Hi`, `{0}{9}Hi{/9}{/0}`)
   segment = Segment { id: 0, text, placeholders: [:pair] }

@@ -2,7 +2,7 @@
 
 part of holding
 
-proof fn words_are_their_bytes(bytes: [u8]) {
+pub proof fn words_are_their_bytes(bytes: [u8]) {
   decreases bytes.size
   claim bytes_among(as_words(bytes)) == bytes
   claim marks_among(as_words(bytes)) == []
