@@ -157,6 +157,26 @@ test "only what rebuilding would accept is a translation" {
   }
 }
 
+test "printed marks and invisible text aren't translations" {
+  document = "p[Be |em[quick]]p[Do not drink.]p[Keep cool.]"
+  french: List<Str> = [`Soyez {{1}}vite{{/1}}`, "\u{200f}", "Tenir au frais."]
+  expect outcome(document, french, document) == Lists {
+    carried: [(2, "Tenir au frais.")],
+    to_translate: [(0, :untranslated), (1, :untranslated)],
+    left_over: [`Soyez {{1}}vite{{/1}}`, "\u{200f}"],
+  }
+}
+
+test "a passage that shows nothing is carried if it was returned unchanged" {
+  earlier = "p[\u{200e}]"
+  edited = "p[\n\u{200e}\n]"
+  carried = carry(earlier, translated(earlier, ["\u{200e}"]), edited).carried
+  expect carried == translated(edited, ["\n\u{200e}\n"])
+
+  rebuilt = extracted(edited).rebuild(carried)
+  expect rebuilt.document == parse(edited) and rebuilt.kept == []
+}
+
 test "a stale rewrite is left over, even if the segment with its id was carried" {
   stale = Rewrite { id: 0, source: "One. ", text: "Un." }
   expect carry("p[One.]", translated("p[One.]", ["Un."]) + [stale], "p[One.]").left_over == [stale]

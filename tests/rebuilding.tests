@@ -96,6 +96,38 @@ test "an empty text is reported as blank, and not for what it loses" {
   expect_rejected(each("p[Read |a[the terms].]", "p[Two code[x]]"), "", :blank)
 }
 
+test "a rewrite that shows nothing is rejected alone, as blank" {
+  invisible = each("\u{200f}", "\u{0}", "\u{2067} \u{2069}")
+  result = rebuilt("p[Do not drink.]p[Keep cool.]", [invisible, "Tenir au frais."])
+  expect result.document == parse("p[Do not drink.]p[Tenir au frais.]")
+  expect result.kept == [Kept { id: 0, reason: :rejected(:blank) }]
+}
+
+test "invisible characters don't fill a link, but are kept beside its words" {
+  source = "p[Read |a[the terms].]"
+  expect_rejected(source, "Lisez\{1}\u{ad}\{/1}", :emptied(1))
+  expect_rejected(source, "\u{200f}", :blank)
+  expect_accepted(source, "Lisez \{1}\u{200f}ceci\{/1}", "p[Lisez |a[\u{200f}ceci]]")
+}
+
+test "a link that held only a soft hyphen may come back empty" {
+  expect_accepted("p[One|a[\u{ad}]two]", `Un deux{1}{/1}`, "p[Un deux|a[]]")
+}
+
+test "a passage that shows nothing is still a segment, and may come back unchanged" {
+  source = "p[\u{200e}]"
+  expect extracted(source).segments.map(segment => segment.text) == ["\u{200e}"]
+  expect_accepted(source, "\u{200e}", source)
+  expect_accepted(source, "a", "p[a]")
+  expect_rejected(source, each("\u{200f}", "\u{200e} "), :blank)
+}
+
+test "so may one that has a pair" {
+  source = "p[a[\u{ad}]]"
+  expect_accepted(source, "\{1}\u{ad}\{/1}", source)
+  expect_rejected(source, "\u{ad}\{1}\{/1}", :blank)
+}
+
 test "a doubled brace or a single placeholder alone isn't blank" {
   expect_accepted("p[Do not drink.]", `{{`, `p[{]`)
   expect_accepted("p[The |code[x]]", `{1/}`, "p[code[x]]")
@@ -235,6 +267,17 @@ test "a segment that was sent as JSON knows which of its pairs held something" {
     json.decode<Segment>(`{"id":0,"text":"{1} {/1}{2}Hi{/2}","placeholders":["pair","pair"]}`)
   expect segment.problem_with(`{1}{/1}{2}Salut{/2}`) is none
   expect segment.problem_with(`{1}Salut{/1}{2}{/2}`) == :emptied(2)
+}
+
+test "a text that `extract` wouldn't give is checked, even as a segment's own" {
+  (text, problem) = each(
+    ("", Problem.blank),
+    (`{1} {/1}`, Problem.blank),
+    ("\u{200e}", Problem.blank),
+    ("Hi", Problem.lost(:open(1))),
+    (`{1}Hi{/1}{`, Problem.stray_brace(9)),
+  )
+  expect Segment { id: 0, text, placeholders: [:pair] }.problem_with(text) == problem
 }
 
 test "a segment whose own text is damaged excuses no brace" {
