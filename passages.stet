@@ -6,6 +6,7 @@ pub module
 import ./src/carrying
 import ./src/checking
 import ./src/entitlement
+import ./src/holding
 import ./src/notation
 import ./src/numbering
 import ./src/outline { Part }
@@ -119,7 +120,9 @@ pub fn Extraction.rebuild<Tag: Owned + Copy>(self, returned: [Rewrite]) -> Rebui
     not @segments.any(segment => segment.id == rewrite.id and segment.text == rewrite.source)
   })
 
-  claim if every rewrite in returned { rewrite.text == rewrite.source or rewrite.text.is_blank() } {
+  claim if every rewrite in returned {
+    rewrite.text == rewrite.source or holding.shows_nothing(rewrite.text)
+  } {
     identical(Node<Tag>.element(result.document), outline.original(@root))
   }
 

@@ -3,6 +3,7 @@
 
 import ./passages { Carryover, Element, Node, Rebuilt, Rewrite, Role }
 import ./src/entitlement
+import ./src/holding
 import ./src/likeness
 import ./src/outline { Part }
 import ./src/placing
@@ -33,8 +34,9 @@ pub fn return_unchanged(document: Element<Tag>) -> Rebuilt<Tag> {
 
 // A file in which nothing has been translated yet deletes nothing.
 pub fn return_untranslated(document: Element<Tag>, returned: [Rewrite]) -> Rebuilt<Tag> {
-  require every rewrite in returned { rewrite.text.is_blank() }
-  claim result.document == document
+  claim if every rewrite in returned { holding.shows_nothing(rewrite.text) } {
+    result.document == document
+  }
 
   passages.extract(document, role_of).rebuild(returned)
 }

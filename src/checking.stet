@@ -4,7 +4,7 @@
 import json { Json }
 import ./braces { braces_among }
 import ./grammar { Symbol, has_stray, marks_among, meaning, symbols_in }
-import ./holding { holds_something, inside }
+import ./holding { holds_something, inside, shows_nothing }
 import ./notation { Mark, Piece }
 
 // What a number in a segment stands for. Only an optional pair may be left out of a rewrite, and
@@ -203,7 +203,7 @@ pub fn checked_pieces(text: Str, source: Str, placeholders: [Placeholder]) -> Li
   }
 
   claim if fails problem { has_problem(text, source, placeholders, problem) }
-  claim if text.is_blank() { fails :blank }
+  claim if shows_nothing(text) { fails :blank }
 
   // This comes first, so that "not translated yet" is never reported as a lost placeholder.
   if text.is_blank() {

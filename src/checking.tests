@@ -50,8 +50,42 @@ test "a pair's marks don't keep a text from being blank" {
   expect checked_pieces(text, `{1}a{/1}{2}b{/2}`, [:optional_pair, :optional_pair]) fails :blank
 }
 
-test "any character but whitespace keeps a text from being blank" {
-  expect checked_pieces(each(`{{`, `}}`, " . ", "\u{a0}é", "\u{ad}", "\u{200e}"), "Hi", []) succeeds
+test "one visible character keeps a text from being blank" {
+  text = each(`{{`, `}}`, " . ", "\u{a0}é", "\u{ad}a", "a\u{200e}")
+  expect checked_pieces(text, "Hi", []) succeeds
+}
+
+fn is_rejected_as_blank(text: Str) -> Bool {
+  _ = checked_pieces(text, "Hi", []) catch problem { return problem == :blank }
+  false
+}
+
+test "only whitespace, controls, the soft hyphen and direction marks are blank" {
+  var runs = List<(Int, Int)>()
+  for point in 0..=0x10ffff {
+    char = Char.of(u32(point)) else continue
+    if not is_rejected_as_blank("{char}") {
+      expect not "{char}".is_blank()
+    } else if runs.last() is some((first, last)) and last == point - 1 {
+      runs[runs.size - 1] = (first, point)
+    } else {
+      runs.push((point, point))
+    }
+  }
+
+  expect runs == [
+    (0, 0x20),
+    (0x7f, 0xa0),
+    (0xad, 0xad),
+    (0x61c, 0x61c),
+    (0x1680, 0x1680),
+    (0x2000, 0x200f),
+    (0x2028, 0x202f),
+    (0x205f, 0x2060),
+    (0x2066, 0x2069),
+    (0x3000, 0x3000),
+    (0xfeff, 0xfeff),
+  ]
 }
 
 fn check_links(text: Str) {

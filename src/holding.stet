@@ -5,10 +5,21 @@ part proofs/holding
 import ./grammar { Symbol, as_words, marks_among, symbols_in }
 import ./notation { Mark, Piece }
 
-// There's a single placeholder, or a character that isn't whitespace. A pair's marks don't count.
+// Any other character counts as visible, even one that shows nothing.
+pub spec fn is_invisible(char: Int) -> Bool {
+  is_control = 0 <= char <= 0x1f or 0x7f <= char <= 0x9f
+  is_soft_hyphen = char == 0xad
+  is_direction_mark = char is 0x61c | 0x200e | 0x200f | 0x202a..=0x202e | 0x2066..=0x2069
+  is_blank_char(char) or is_control or is_soft_hyphen or is_direction_mark
+}
+
+pub spec fn shows_nothing(text: [u8]) -> Bool {
+  every char in utf8_chars(text) { is_invisible(char) }
+}
+
+// There's a single placeholder, or a visible character. A pair's marks don't count.
 pub spec fn holds_something(symbols: [Symbol]) -> Bool {
-  marks_among(symbols).any(mark => mark is :single(_))
-    or utf8_chars(bytes_among(symbols)).any(char => not is_blank_char(char))
+  marks_among(symbols).any(mark => mark is :single(_)) or not shows_nothing(bytes_among(symbols))
 }
 
 pub spec fn bytes_among(symbols: [Symbol]) -> [u8] {

@@ -2,6 +2,7 @@
 
 import ./checking { Problem }
 import ./grammar
+import ./holding { shows_nothing }
 import ./notation { Piece }
 import ./segments { Rewrite, Segment }
 
@@ -45,9 +46,9 @@ pub spec fn is_due(outcome: Outcome, segment: Segment, texts: [Text]) -> Bool {
     :kept(:rejected(problem)) => is_new
       and not checking.is_sound(texts[0], segment.text, segment.placeholders)
       and checking.has_problem(texts[0], segment.text, segment.placeholders, problem)
-      and (problem == :blank or not texts[0].is_blank())
+      and (problem == :blank or not shows_nothing(texts[0]))
     :changed(pieces) => is_new
-      and not texts[0].is_blank()
+      and not shows_nothing(texts[0])
       and checking.is_sound(texts[0], segment.text, segment.placeholders)
       and grammar.symbols_in(pieces) == grammar.meaning(texts[0].bytes)
       and checking.is_safe(pieces, segment.placeholders)

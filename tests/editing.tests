@@ -18,6 +18,9 @@ const paragraphs: List<Text> = [
   "p[Go|note[Stop]]",
   "p[Go|code[x]]",
   `p[{_é}]`,
+  `p[{_Go|em[_on]]`,
+  "p[_\u{200e}]",
+  "p[Go|a[\u{ad}_]]",
 ]
 
 const spaces: List<Text> = [" ", " ", "\n", "\r\n", "\t ", "  ", "\u{a0}", "\u{c}"]
@@ -56,13 +59,15 @@ fn edited_from(earlier: [Text], variety: Int, edit rng: Rng) -> List<Text> {
 }
 
 fn random_text(segment: Segment, edit rng: Rng) -> Text {
-  match rng.below(12) {
+  match rng.below(14) {
     0 => ""
     1 => `Va{1}{/1}`
     2 | 3 => segment.text
     4 => segment.text + spaced("_", edit rng)
     5 => segment.text.replace("Go", "Allez")
     6 => segment.text.replace("Go", spaced("_Va", edit rng))
+    7 => spaced("_\u{200e}", edit rng)
+    8 => `Va{{`
     else => segment.text.replace("Go", "Va")
   }
 }

@@ -15,6 +15,8 @@ const wordings: List<Text> = [
   " ",
   "\n",
   "\u{a0}\u{200b}",
+  "\u{200f}",
+  "\u{0} \u{ad}",
   "a",
   "b c",
   "é",
@@ -31,6 +33,10 @@ const wordings: List<Text> = [
 
 fn is_whitespace(text: Str) -> Bool {
   text.char_list().all(c => c is ' ' | '\t' | '\r' | '\n' | '\u{a0}' | '\u{200b}')
+}
+
+fn is_invisible(text: Str) -> Bool {
+  text.char_list().all(c => is_whitespace("{c}") or c is '\u{0}' | '\u{ad}' | '\u{200f}')
 }
 
 fn brace_count(text: Str) -> Int {
@@ -179,7 +185,7 @@ fn Model.edited(edit self, original: [Token]) -> List<Token> {
       }
       6 | 7 => tokens.insert(at, :words(random_words(edit @rng)))
       8 => tokens.insert(at, :damaged)
-      9 => tokens.retain(other => other is not :words(words) or is_whitespace(words))
+      9 => tokens.retain(other => other is not :words(words) or is_invisible(words))
       10 => tokens = [:words(random_words(edit @rng))]
       11 | 12 => if token is :start(element) and tokens.find(:end(element)) is some(end) {
         tokens.swap(min(at + 1, end), end)
@@ -197,7 +203,7 @@ fn Model.edited(edit self, original: [Token]) -> List<Token> {
 }
 
 fn holds_something(tokens: [Token]) -> Bool {
-  tokens.any(token => token is :whole(_) or (token is :words(words) and not is_whitespace(words)))
+  tokens.any(token => token is :whole(_) or (token is :words(words) and not is_invisible(words)))
 }
 
 fn is_filled(pair: Element<Tag>, tokens: [Token]) -> Bool {
@@ -255,7 +261,7 @@ fn is_sound(tokens: [Token], original: [Token]) -> Bool {
 }
 
 fn problems_of(tokens: [Token], original: [Token]) -> List<Problem> {
-  if is_whitespace(written(tokens, original)) { return [:blank] }
+  if is_invisible(written(tokens, original)) { return [:blank] }
   if tokens.find(:damaged) is some(at) {
     return [:stray_brace(written(tokens[..at], original).size)]
   }
@@ -347,12 +353,13 @@ fn Model.rewrite(edit self, segment: Segment, original: [Token]) -> List<Token> 
     }
   }
 
+  if rewrite.text == segment.text { return original }
   if not is_sound(edited, original) {
     @kept[segment.id] = :rejected(problems_of(edited, original))
     return original
   }
 
-  if rewrite.text == segment.text { original } else { joined(edited) }
+  joined(edited)
 }
 
 fn Model.run(edit self, nodes: [Node<Tag>], anchor: Anchor?) -> List<Node<Tag>> {
@@ -512,7 +519,7 @@ fn elements_in(element: Element<Tag>) -> List<Element<Tag>> {
 // `pairs` has the serial numbers of the original's pairs, since an emptied one looks like an image.
 fn shows_something(element: Element<Tag>, pairs: [Int]) -> Bool {
   element.children.any(child => match child {
-    :text(text) => not is_whitespace(text)
+    :text(text) => not is_invisible(text)
     :element(inner) => not pairs.has(inner.tag.serial) or shows_something(inner, pairs)
   })
 }
