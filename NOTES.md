@@ -15,7 +15,8 @@
 6. I'm told of every segment that was left in its original wording, and why.
 7. Words stay words: text that looks like a placeholder never turns into markup.
 8. No rewrite leaves a passage with nothing in it, or empties a required pair, such as a link, that
-   had something in it.
+   had something in it. Leaving only invisible characters, as README.md lists them, is leaving
+   nothing. A segment's own text is always accepted.
 9. When I carry translations over to an edited version, each only reaches a passage that reads the
    same as the one it was made for, and rebuilding the edited version accepts every one of them.
 10. Each edited segment gets exactly one carried rewrite, or is listed once as to translate, with a
@@ -36,10 +37,11 @@
 - Everything inside a protected element is protected, whatever its own role is.
 - Every placeholder is required, except the optional pairs.
 - A placeholder may move out of its pair, or into another.
-- Whitespace is what `Str.is_blank` says it is, both for finding passages and for judging rewrites.
-  That includes no-break and zero-width spaces, but not soft hyphens or text direction marks.
+- Whitespace is what `Str.is_blank` says it is. That includes no-break and zero-width spaces, but
+  not soft hyphens or direction marks. Those are words when passages are found, though they're
+  invisible when rewrites are judged.
 - A stretch of text holds something if, at any depth, it has a single placeholder or a character
-  that isn't whitespace. A doubled brace is such a character. A pair's own marks count for nothing.
+  that isn't invisible. A doubled brace is such a character. A pair's own marks count for nothing.
 - A rewrite is blank if its whole text holds nothing. It empties a required pair that held something
   in the text that was sent out, and holds nothing in the rewrite.
 - An optional pair may come back empty, and gives an empty element. So may a required pair that held
@@ -47,11 +49,13 @@
 - If a caller builds a `Segment` whose own text has a stray brace, `problem_with` finds no pair
   emptied in it and counts no braces among its words, but checks every other rule. `extract` never
   gives such a segment.
+- `problem_with` only excuses a segment's own text if its marks fit its placeholders and it has
+  words, as with any that `extract` gives. Otherwise it's checked like any other text.
 - Several rewrites of one segment count as one if their texts are equal. Otherwise they're
   conflicting, even if one of them is blank, and none is applied.
 - In a changed passage, neighboring text nodes are joined and empty ones are dropped.
-- A text that's empty or all whitespace is always reported as blank, even if it loses placeholders.
-  Any other rewrite with several faults is reported for one of them.
+- A changed text that's empty or all invisible is always reported as blank, even if it loses
+  placeholders. Any other rewrite with several faults is reported for one of them.
 - In carrying, a form feed or a vertical tab is "other whitespace", and has to match exactly.
 - Translations are compared as they're written, so one with `{01}` doesn't read the same as one
   with `{1}`.

@@ -70,21 +70,30 @@ optional one. If it does, it's rejected as having `lost` a pair that it left out
 such as `[1]`, aren't noticed.
 
 It's also rejected if it leaves the passage or a required pair with nothing in it. A stretch of text
-*holds something* if, at any depth, it has a single placeholder or a character that isn't
-whitespace. No-break and zero-width spaces are whitespace, and a pair's own two marks count for
-nothing.
+*holds something* if, at any depth, it has a single placeholder or a character that isn't invisible.
+A pair's own two marks count for nothing. These characters are *invisible*:
 
-- `blank`: the whole text holds nothing. One that's empty or all whitespace is always reported as
-  this, even if it loses placeholders, so you can tell "not translated yet" from a mistake. To
-  delete a passage, delete it in the document. A rewrite can't do that.
+- whitespace, including no-break and zero-width spaces
+- control characters: U+0000 to U+001F, and U+007F to U+009F
+- the soft hyphen, U+00AD
+- direction marks: U+061C, U+200E, U+200F, U+202A to U+202E, and U+2066 to U+2069
+
+Any other character counts, even one that shows nothing. An accepted rewrite keeps its invisible
+characters as written. There are two ways to hold too little:
+
+- `blank`: the whole text holds nothing. One that's empty or has only invisible characters is
+  reported as this even if it loses placeholders, so you can tell "not translated yet" from a
+  mistake. To delete a passage, delete it in the document. A rewrite can't do that.
 - `emptied(n)`: required pair n held something when it was sent out, and now holds nothing, as in
   `Lisez{1}{/1}` for `Read {1}this{/1}`. An optional pair may come back empty.
 
 The package can't tell a line break from an image, so either one fills a pair. So does any other
 single placeholder, such as a footnote or a link's `title`.
 
-`segment.problem_with(text)` checks a text ahead of time. A bad rewrite doesn't make `rebuild` fail.
-It returns:
+`segment.problem_with(text)` checks a text ahead of time. An extracted segment's own text always
+passes, and is always accepted, even if the passage is only a direction mark.
+
+A bad rewrite doesn't make `rebuild` fail. It returns:
 
 - `document`, with every acceptable rewrite applied.
 - `kept`, the segments left in their original wording, each with a reason: it was `rejected`, it was
@@ -240,8 +249,9 @@ Proved, for every document and whatever rewrites come back:
 - Hints make no difference to which rewrites are accepted or carried over.
 - A changed text is accepted exactly when it breaks no rule under "Segments and rewrites", and no
   different text came back for the same segment. So it's never accepted when it's blank, empties a
-  required pair, or gains braces and leaves out a pair. If it's empty or all whitespace, its fault is given as `blank`.
-- If every text that comes back is empty or all whitespace, the rebuilt tree is an equal one.
+  required pair, or gains braces and leaves out a pair. If it's empty or has only invisible
+  characters, its fault is given as `blank`.
+- If no text that comes back has anything but invisible characters, the rebuilt tree is an equal one.
 - One segment's rewrites never decide whether another's are accepted.
 - `kept` lists exactly the segments with no accepted rewrite, once each, in order and with a true
   reason. `unmatched` has exactly the rewrites whose id and source fit no segment.
@@ -259,8 +269,9 @@ Where the proofs stop:
 
 - A rewrite's own passage is whichever one has its id and source. Nothing proves that it was made
   for this version of the document, so after an edit, use `carry_over`.
-- A text that isn't blank may still show a reader nothing. A direction mark or a soft hyphen is
-  enough to fill a passage or a link. So is any single placeholder, even if all the words are gone.
+- A text that isn't blank may still show a reader nothing. A character that isn't listed above,
+  such as a variation selector, is enough to fill a passage or a link. So is any single placeholder,
+  even if all the words are gone.
 - The package is generic, and the proofs are checked for a sample tag that can have any role
   (proved.stet), and for the tags in demo/ and test/. They can't say that your `role_of` protects
   the right elements, or that it doesn't panic.
@@ -286,7 +297,7 @@ Only tested:
 - That a changed passage has no empty or neighboring text nodes.
 - That an element that held something still does in the rebuilt tree, unless it's optional. What's
   proved is the same rule for a segment's text and its required pairs.
-- That `problem_with` finds no fault in a segment's own text.
+- That `problem_with` finds no fault in an extracted segment's own text.
 - That reordering the rewrites changes nothing but the order of `left_over`.
 - The JSON forms, including a segment that was saved without hints, and the wording of messages.
 

@@ -14,21 +14,7 @@ pub spec fn braces_among(symbols: [Symbol]) -> Int {
 pub fn count(pieces: [Piece]) -> Int {
   claim result == braces_among(symbols_in(pieces))
 
-  joined_words(pieces).char_list().count(char => char is '{' | '}' | '\u{ff5b}' | '\u{ff5d}')
-}
-
-fn joined_words(pieces: [Piece]) -> Text {
-  claim result.bytes == bytes_among(symbols_in(pieces))
-
-  var joined = ""
-  for at, piece in pieces {
-    invariant joined.bytes == bytes_among(symbols_in(pieces[..at]))
-
-    if piece is :words(words) {
-      proof holding.words_are_their_bytes(words.bytes)
-      joined.add(words)
-    }
-  }
-
-  joined
+  holding.joined_words(pieces)
+    .char_list()
+    .count(char => char is '{' | '}' | '\u{ff5b}' | '\u{ff5d}')
 }

@@ -20,7 +20,7 @@ pub type Problem =
   | lost(Mark)
   | backwards(Int)  // This pair closes before it opens.
   | crossed(Int, Int)  // The second pair opens inside the first, and closes outside it.
-  | blank  // There's no single placeholder, and no character but whitespace.
+  | blank  // There's no single placeholder, and no visible character.
   | emptied(Int)  // This required pair held something when it was sent out, and now holds nothing.
 
 pub Problem is Shown {
@@ -48,6 +48,13 @@ pub spec fn is_sound(text: Str, source: Str, placeholders: [Placeholder]) -> Boo
     })
     and holds_something(symbols)
     and every number in 1..=placeholders.size { not empties(number, symbols, source, placeholders) }
+}
+
+pub spec fn could_be_sent(text: Str, placeholders: [Placeholder]) -> Bool {
+  symbols = meaning(text.bytes)
+  not has_stray(symbols)
+    and is_acceptable(marks_among(symbols), placeholders)
+    and utf8_chars(holding.bytes_among(symbols)).any(char => not is_blank_char(char))
 }
 
 // An optional pair is left out, and the words have gained braces, so its marks may be among them.
@@ -206,8 +213,8 @@ pub fn checked_pieces(text: Str, source: Str, placeholders: [Placeholder]) -> Li
   claim if shows_nothing(text) { fails :blank }
 
   // This comes first, so that "not translated yet" is never reported as a lost placeholder.
-  if text.is_blank() {
-    proof holding.whitespace_holds_nothing(text)
+  if not holding.has_visible_char(text) {
+    proof holding.invisible_text_holds_nothing(text)
     fail :blank
   }
 
@@ -217,6 +224,17 @@ pub fn checked_pieces(text: Str, source: Str, placeholders: [Placeholder]) -> Li
   if not holding.has_something(pieces) { fail :blank }
   if emptied_pair(pieces, source, placeholders) is some(number) { fail :emptied(number) }
   pieces
+}
+
+// Says whether `extract` could have given this text: its marks fit, and it has words, though they
+// may all be invisible.
+pub fn is_passage(text: Str, placeholders: [Placeholder]) -> Bool {
+  claim result == could_be_sent(text, placeholders)
+  claim if text.is_blank() { not result } by { holding.invisible_text_holds_nothing(text) }
+
+  pieces = notation.read(text) catch _ { return false }
+  check(marks_in(pieces), placeholders) catch _ { return false }
+  not holding.joined_words(pieces).is_blank()
 }
 
 fn garbled_pair(pieces: [Piece], source: Str, placeholders: [Placeholder]) -> Int? {

@@ -34,6 +34,22 @@ pub spec fn inside(number: Int, symbols: [Symbol]) -> [Symbol] {
   if start < end { symbols[start + 1..end] } else { [] }
 }
 
+pub fn joined_words(pieces: [Piece]) -> Text {
+  claim result.bytes == bytes_among(symbols_in(pieces))
+
+  var joined = ""
+  for at, piece in pieces {
+    invariant joined.bytes == bytes_among(symbols_in(pieces[..at]))
+
+    if piece is :words(words) {
+      proof words_are_their_bytes(words.bytes)
+      joined.add(words)
+    }
+  }
+
+  joined
+}
+
 pub fn has_something(pieces: [Piece]) -> Bool {
   claim result == holds_something(symbols_in(pieces))
 
@@ -82,7 +98,30 @@ pub fn filled_pairs(pieces: [Piece], count: Size) -> List<Bool> {
 
 fn is_something(piece: Piece) -> Bool {
   match piece {
-    :words(words) => not words.is_blank()
+    :words(words) => has_visible_char(words)
     :mark(mark) => mark is :single(_)
+  }
+}
+
+pub fn has_visible_char(text: Str) -> Bool {
+  claim result == not shows_nothing(text)
+
+  for char in text.chars {
+    invariant shows_nothing(_rest) == shows_nothing(text)
+
+    if is_visible(char) { return true }
+  }
+
+  false
+}
+
+fn is_visible(char: Char) -> Bool {
+  claim result == not is_invisible(Int(char))
+
+  match Int(char) {
+    0..=0x1f | 0x7f..=0x9f | 0xad => false  // The controls and the soft hyphen.
+    0x61c | 0x200e | 0x200f | 0x202a..=0x202e | 0x2066..=0x2069 => false  // The direction marks.
+    0x200b..=0x200d | 0x2060 | 0xfeff => false  // The whitespace that has no width.
+    else => not char.is_space()
   }
 }

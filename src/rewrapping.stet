@@ -8,7 +8,7 @@ import ./carrying { Carryover }
 import ./checking
 import ./entitlement
 import ./grammar { Symbol, has_stray, is_writable, marks_among, meaning, spelled, spelling }
-import ./holding { bytes_among, holds_something, inside }
+import ./holding { bytes_among, holds_something, inside, shows_nothing }
 import ./likeness { is_spacing, squeezed }
 import ./numbering
 import ./segments { Rewrite, Segment }
@@ -256,16 +256,12 @@ proof fn words_are_utf8(done: [u8], symbols: [Symbol]) {
   }
 }
 
-spec fn shows_something(text: [u8]) -> Bool {
-  utf8_chars(text).any(char => not is_blank_char(char))
-}
-
 spec fn brace_count(text: [u8]) -> Int { utf8_chars(text).count(char => is_brace(char)) }
 
 proof fn spacing_shows_nothing(text: [u8]) {
   require is_utf8(text)
   decreases text.size
-  claim shows_something(unspaced(text)) == shows_something(text)
+  claim shows_nothing(unspaced(text)) == shows_nothing(text)
   claim brace_count(unspaced(text)) == brace_count(text)
 
   at = text.find_where(byte => is_spacing(byte)) else {

@@ -6,6 +6,7 @@ import ./checking { Placeholder, Problem }
 import ./excerpts { Excerpt }
 import ./grammar
 import ./hinting { hints_of, text_inside, text_of }
+import ./holding
 import ./notation { Piece }
 import ./numbering {
   Content, contents_in, contents_of, contents_within, placeholders_of, symbols_of,
@@ -43,9 +44,15 @@ pub fn Segment.rewritten(self, take text: Text) -> Rewrite {
 
 // Says why this text would be rejected, so that an editor can warn before it's sent back.
 pub fn Segment.problem_with(self, text: Str) -> Problem? {
-  claim (result is none) == checking.is_sound(text, @text, @placeholders)
+  spec is_unchanged = text == @text and checking.could_be_sent(text, @placeholders)
+
+  claim (result is none) == (is_unchanged or checking.is_sound(text, @text, @placeholders))
   claim if result is some(problem) { checking.has_problem(text, @text, @placeholders, problem) }
   claim if text.is_blank() { result == :blank }
+  claim if holding.shows_nothing(text) and not is_unchanged { result == :blank }
+
+  // A passage may have only invisible characters, and `rebuild` accepts its own text all the same.
+  if text == @text and checking.is_passage(text, @placeholders) { return none }
 
   _ = checking.checked_pieces(text, @text, @placeholders) catch problem { return problem }
   none

@@ -2,7 +2,7 @@
 
 part of holding
 
-pub proof fn words_are_their_bytes(bytes: [u8]) {
+proof fn words_are_their_bytes(bytes: [u8]) {
   decreases bytes.size
   claim bytes_among(as_words(bytes)) == bytes
   claim marks_among(as_words(bytes)) == []
@@ -13,25 +13,26 @@ pub proof fn words_are_their_bytes(bytes: [u8]) {
   }
 }
 
-proof fn whitespace_has_no_braces(text: [u8]) {
-  require is_utf8(text), every char in utf8_chars(text) { is_blank_char(char) }
+proof fn invisible_text_has_no_braces(text: [u8]) {
+  require is_utf8(text), shows_nothing(text)
   decreases text.size
   claim every i in 0..text.size { text[i] != '{' and text[i] != '}' }
 
   if text.size > 0 {
     rest = text[utf8_width(text[0])..]
-    whitespace_has_no_braces(rest)
+    invisible_text_has_no_braces(rest)
   }
 }
 
-pub proof fn whitespace_holds_nothing(text: Str) {
+pub proof fn invisible_text_holds_nothing(text: Str) {
   spec symbols = grammar.meaning(text.bytes)
 
-  require text.is_blank()
+  require shows_nothing(text)
 
   claim not grammar.has_stray(symbols) and not holds_something(symbols)
+  claim bytes_among(symbols) == text.bytes
 
-  whitespace_has_no_braces(text.bytes)
+  invisible_text_has_no_braces(text.bytes)
   grammar.plain_bytes_are_words(text.bytes, text.size)
   words_are_their_bytes(text.bytes)
 }
