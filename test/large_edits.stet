@@ -13,7 +13,12 @@ fn extracted(texts: [Text]) -> Extraction<Role> {
   passages.extract(Element<Role> { tag: :block, children }, role_of)
 }
 
-fn carry(earlier_texts: [Text], translations: [Text], edited_texts: [Text]) -> Carryover {
+fn carry(
+  earlier_texts: [Text],
+  translations: [Text],
+  edited_texts: [Text],
+  limit: Duration = 10s,
+) -> Carryover {
   earlier = extracted(earlier_texts)
   edited = extracted(edited_texts)
   returned = earlier.segments.map(segment => segment.rewritten(translations[segment.id]))
@@ -22,7 +27,7 @@ fn carry(earlier_texts: [Text], translations: [Text], edited_texts: [Text]) -> C
   result = earlier.carry_over(returned, edited)
   elapsed = Clock.monotonic() - start
   Console.print("{earlier_texts.size} segments to {edited_texts.size}: {elapsed}")
-  if elapsed > 10s { panic("carrying took {elapsed}") }
+  if elapsed > limit { panic("carrying took {elapsed}") }
 
   if edited.rebuild(result.carried).kept.size != result.to_translate.size {
     panic("a carried rewrite wasn't accepted")
@@ -62,4 +67,10 @@ fn main() {
   long = "a".repeat(5_000_000)
   tied = carry(["A", "Go", "B", "Go", "C"], ["a", "{long}1", "b", "{long}2", "c"], same)
   check(tied, [0, count, 0, 5])
+
+  // One long passage is returned unchanged, and carried to many short ones.
+  padded: List<Text> = ["a" + " ".repeat(4_000_000)]
+  short = carry(padded, padded, List<Text>.filled(80_000, "a"), limit: 2s)
+  check(short, [80_000, 0, 80_000, 0])
+  if short.carried.any(rewrite => rewrite.text != "a") { panic("a carried rewrite has spaces") }
 }
