@@ -312,6 +312,8 @@ a function that would panic on a tag that you never use, as `roles[tag]` does. t
 releases such a program, and slow/release_any_role_of.sh tries other kinds.
 
 Carrying between two versions of 200,000 segments takes under a second, even if all read the same.
+The time grows in step with the size of what's given and what's returned. That's only tested, as
+with one very long passage that's carried to many short ones.
 
 Extracting and rebuilding 500,000 short paragraphs takes about two seconds. Both recurse over the
 document, so one that's too deep for the stack panics. 10,000 levels are tested. In a native build,

@@ -49,6 +49,9 @@ pub fn carry_over(earlier: [Segment], returned: [Rewrite], edited: [Segment]) ->
   wordings = wordings_of(translations)
   best = versions.best(wordings)
 
+  // These are compared just once, since a long passage may be carried to many short ones.
+  are_unchanged = List.filled_by(earlier.size, i => translations[i] == earlier[i].text)
+
   var carried = List<Rewrite>(), to_translate = List<Pending>(), to_proofread = List<Int>()
   var scores = List<Int?>()
   for id, segment in edited {
@@ -76,10 +79,11 @@ pub fn carry_over(earlier: [Segment], returned: [Rewrite], edited: [Segment]) ->
       id,
       versions,
       translations,
+      are_unchanged,
       wordings,
       best[id],
     )
-    match verdict(segment, best[id], earlier, translations) {
+    match verdict(segment, best[id], translations, are_unchanged) {
       :carried(Carried { text, score }) => {
         carried.push(segment.rewritten(text))
         if score < 2 { to_proofread.push(id) }
@@ -144,15 +148,19 @@ fn wordings_of(translations: [Text?]) -> List<Int> {
   reading.numbered(translations.map(found => found.map(text => reading.collapsed(text))))
 }
 
-fn verdict(segment: Segment, found: Best?, earlier: [Segment], translations: [Text?]) -> Verdict {
+fn verdict(
+  segment: Segment,
+  found: Best?,
+  translations: [Text?],
+  are_unchanged: [Bool],
+) -> Verdict {
   best = found else return :pending(:new)
   if not best.is_agreed { return :pending(:ambiguous) }
   translation = translations[best.earliest] else return :pending(:untranslated)
 
   // A passage that was left as it was keeps the edited version's own line breaks.
-  is_unchanged = translation == earlier[best.earliest].text
   :carried(Carried {
-    text: if is_unchanged { segment.text } else { translation },
+    text: if are_unchanged[best.earliest] { segment.text } else { translation },
     score: best.score,
   })
 }

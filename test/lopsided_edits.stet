@@ -42,8 +42,9 @@ fn check(earlier: Extraction<Role>, answer: Answer, edited: Extraction<Role>) {
   if elapsed > 3s { panic("carrying took {elapsed}") }
 
   is_accepted = answer is :unchanged | :twice | :reworded
-  if result.carried.size != (if is_accepted { edited.segments.size } else { 0 }) {
-    panic("{result.carried.size} rewrites were carried")
+  kept = edited.rebuild(result.carried).kept
+  if kept.size != (if is_accepted { 0 } else { edited.segments.size }) {
+    panic("{kept.size} segments weren't translated")
   }
 }
 

@@ -22,15 +22,18 @@ proof fn verdict_is_right(
   j: Int,
   versions: Versions,
   translations: [Text?],
+  are_unchanged: [Bool],
   wordings: [Int],
   found: Best?,
 ) {
   require 0 <= j < edited.size, versions.stands_for(earlier, edited)
   require translations.size == earlier.size, are_wordings(wordings, translations)
   require every i, text in translations { text == entitlement.translation(earlier, returned, i) }
+  require are_unchanged.size == earlier.size
+  require every i, segment in earlier { are_unchanged[i] == (translations[i] == segment.text) }
   require versions.is_best(found, j, wordings)
 
-  claim match verdict(edited[j], found, earlier, translations) {
+  claim match verdict(edited[j], found, translations, are_unchanged) {
     :pending(reason) => entitlement.is_true_reason(reason, earlier, returned, edited, j)
     :carried(carried) => found is some(best)
       and entitlement.is_carried_from(best.earliest, carried.text, earlier, returned, edited, j)
