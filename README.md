@@ -311,12 +311,21 @@ Your release proves some of the package's claims again, for your own tags and `r
 a function that would panic on a tag that you never use, as `roles[tag]` does. test/release.sh
 releases such a program, and slow/release_any_role_of.sh tries other kinds.
 
-Carrying between two versions of 200,000 segments takes under a second, even if all read the same.
-The time grows in step with the size of what's given and what's returned. That's only tested, as
-with one very long passage that's carried to many short ones.
+## Speed and depth
 
-Extracting and rebuilding 500,000 short paragraphs takes about two seconds. Both recurse over the
-document, so one that's too deep for the stack panics. 10,000 levels are tested. In a native build,
-the limit was about 60,000 with a tag of a name and attributes, and 40,000 with one of 500 bytes.
-Near it, whether `rebuild` panics can depend on which passages were changed. A rewrite's own nesting
-uses no stack here, but it can make the rebuilt tree deeper, by a level for each of its pairs.
+In a native build, extracting and rebuilding 500,000 short paragraphs takes about two seconds, and
+carrying between two versions of 200,000 segments takes under a second, even if all read the same.
+Carrying's time grows in step with the size of what's given and what's returned. That's only tested,
+as with one very long passage that's carried to many short ones.
+
+The package sets no limit on depth. But extracting and rebuilding recurse over the document, so one
+that's too deep for the stack panics, and a script has far less stack than a native program:
+
+| Build | Levels tested | Limit as measured |
+|-|-|-|
+| Native | 10,000 | About 60,000 with a tag of a name and attributes, and 40,000 with one of 500 bytes |
+| A JavaScript script (`--js`), run by node | 1,000 | About 1,500 levels of blocks, and 1,450 of footnotes |
+
+A script's limit depends on what runs it, so a browser's may be lower. Near either limit, whether
+`rebuild` panics can depend on which passages were changed. A rewrite's own nesting uses no stack
+here, but it can make the rebuilt tree deeper, by a level for each of its pairs.
