@@ -1,9 +1,7 @@
 # Notes
 
 ## Open questions
-- Should a translator get any hint for protected content? The ticket on hints takes an element's
-  text "at any depth", and makes no exception for it. That clashes with rule 2 and SPEC.md, so rule
-  2 wins: a protected element's hint is empty, and inside another element it only counts as a space.
+None.
 
 ## Rules that must always hold
 1. If I return every segment unchanged, I get an equal tree back.
