@@ -64,11 +64,17 @@ pub spec fn garbles(
   source: Str,
   placeholders: [Placeholder],
 ) -> Bool {
-  sent = meaning(source.bytes)
   1 <= number <= placeholders.size
     and placeholders[number - 1] == :optional_pair
     and not marks_among(symbols).has(:open(number))
-    and braces_among(symbols) > if has_stray(sent) { 0 } else { braces_among(sent) }
+    and has_more_braces(symbols, source)
+}
+
+spec fn has_more_braces(symbols: [Symbol], source: Str) -> Bool {
+  opaque
+
+  sent = meaning(source.bytes)
+  braces_among(symbols) > if has_stray(sent) { 0 } else { braces_among(sent) }
 }
 
 pub spec fn empties(
@@ -219,8 +225,12 @@ pub fn checked_pieces(text: Str, source: Str, placeholders: [Placeholder]) -> Li
   }
 
   pieces = notation.read(text) catch stray { fail :stray_brace(stray.offset) }
-  check(marks_in(pieces), placeholders)
-  if garbled_pair(pieces, source, placeholders) is some(number) { fail :lost(:open(number)) }
+  used = checked_marks(marks_in(pieces), placeholders)
+  if left_out_pair(used, placeholders) is some(number) and gains_braces(pieces, source) {
+    prove garbles(number, meaning(text.bytes), source, placeholders)
+    fail :lost(:open(number))
+  }
+
   if not holding.has_something(pieces) { fail :blank }
   if emptied_pair(pieces, source, placeholders) is some(number) { fail :emptied(number) }
   pieces
@@ -233,34 +243,27 @@ pub fn is_passage(text: Str, placeholders: [Placeholder]) -> Bool {
   claim if text.is_blank() { not result } by { holding.invisible_text_holds_nothing(text) }
 
   pieces = notation.read(text) catch _ { return false }
-  check(marks_in(pieces), placeholders) catch _ { return false }
+  _ = checked_marks(marks_in(pieces), placeholders) catch _ { return false }
   not holding.joined_words(pieces).is_blank()
 }
 
-fn garbled_pair(pieces: [Piece], source: Str, placeholders: [Placeholder]) -> Int? {
-  spec symbols = symbols_in(pieces)
-
-  claim match result {
-    some(number) => garbles(number, symbols, source, placeholders)
-    none => every number in 1..=placeholders.size {
-      not garbles(number, symbols, source, placeholders)
-    }
-  }
-
-  if not placeholders.has(:optional_pair) { return none }
-  brace_count = braces.count(pieces)
-  if brace_count == 0 { return none }
-
-  // Only a segment that `extract` didn't make can be unreadable, and then it excuses no brace.
-  sent = notation.read(source) catch _ { List<Piece>() }
-  if brace_count <= braces.count(sent) { return none }
-
-  used = Set.of(marks_in(pieces))
+fn left_out_pair(used: Set<Mark>, placeholders: [Placeholder]) -> Int? {
   for i, placeholder in placeholders {
     if placeholder == :optional_pair and not used.has(:open(i + 1)) { return i + 1 }
   }
 
   none
+}
+
+fn gains_braces(pieces: [Piece], source: Str) -> Bool {
+  claim result == has_more_braces(symbols_in(pieces), source)
+
+  count = braces.count(pieces)
+  if count == 0 { return false }
+
+  // Only a segment that `extract` didn't make can be unreadable, and then it excuses no brace.
+  sent = notation.read(source) catch _ { return true }
+  count > braces.count(sent)
 }
 
 fn emptied_pair(pieces: [Piece], source: Str, placeholders: [Placeholder]) -> Int? {
@@ -292,15 +295,19 @@ fn marks_in(pieces: [Piece]) -> List<Mark> {
   pieces.filter_map(piece => if piece is :mark(mark) { mark } else { none })
 }
 
-fn check(marks: [Mark], placeholders: [Placeholder]) fails Problem {
+fn checked_marks(marks: [Mark], placeholders: [Placeholder]) -> Set<Mark> fails Problem {
   claim succeeds == is_acceptable(marks, placeholders)
   claim if succeeds { is_nested(marks) }
   claim if fails problem { is_true_of(problem, marks, placeholders) }
+  claim if succeeds {
+    every mark: Mark { result.has(mark) == marks.has(mark) }
+  }
 
   // Nesting comes last, so that a pair with a missing end isn't reported as crossing another.
   used = used_marks(marks, placeholders)
   check_losses(used, placeholders)
   check_nesting(marks)
+  used
 }
 
 fn is_offered(mark: Mark, placeholders: [Placeholder]) -> Bool {
