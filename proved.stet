@@ -88,7 +88,6 @@ pub fn carry_unedited(document: Element<Tag>, returned: [Rewrite]) -> Bool {
   // `rebuild`'s claims only mention these, so a proof can't use them until they're known to return.
   ours = rewrites.outcomes(extraction.segments, carried)
   given = rewrites.outcomes(extraction.segments, returned)
-  prove placing.change_alike(ours, given)
   prove every root: Part<Tag> {
     identical(placing.expected(root, ours, 0), placing.expected(root, given, 0))
   } by {

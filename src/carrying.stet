@@ -65,6 +65,8 @@ pub fn carry_over(earlier: [Segment], returned: [Rewrite], edited: [Segment]) ->
 
     invariant every j in 0..id { scores[j] is none or scores[j] == best[j]?.score }
     invariant every rewrite in carried { entitlement.is_due(rewrite, earlier, returned, edited) }
+
+    // Each segment that got no rewrite has a true reason.
     invariant every pending in to_translate {
       entitlement.is_true_reason(pending.reason, earlier, returned, edited, pending.id)
     }

@@ -38,9 +38,7 @@ pub fn joined_words(pieces: [Piece]) -> Text {
   claim result.bytes == bytes_among(symbols_in(pieces))
 
   var joined = ""
-  for at, piece in pieces {
-    invariant joined.bytes == bytes_among(symbols_in(pieces[..at]))
-
+  for piece in pieces {
     if piece is :words(words) {
       proof words_are_their_bytes(words.bytes)
       joined.add(words)

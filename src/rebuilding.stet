@@ -119,6 +119,7 @@ fn nodes_of_run<Tag: Owned + Copy>(
   claim preserves(result, run.parts)
   claim if changes_nothing(outcomes) { identical(result, run.parts.map(part => original(part))) }
 
+  // The passage's own outcome comes first, and then those of the passages inside it.
   proof passage_is_covered(run, outcomes, next_id)
   if run.is_passage {
     id = next_id

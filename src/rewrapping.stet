@@ -41,8 +41,6 @@ pub proof fn all_suit(
         checking.is_sound(rewrite.text, edited[j].text, edited[j].placeholders)
       }
     } by {
-      prove is_written(segments.contents(earlier)[i].text)
-        and is_written(segments.contents(edited)[j].text)
       suits_both(rewrite.text, earlier[i], edited[j])
     }
   }
@@ -196,12 +194,6 @@ proof fn inside_is_unspaced(number: Int, symbols: [Symbol]) {
   close = Symbol.mark(:close(number))
   mark_is_found(open, symbols)
   mark_is_found(close, symbols)
-  if symbols.find(open) is some(start) and symbols.find(close) is some(end) {
-    if start < end {
-      prove unspaced_symbols(symbols)
-        == unspaced_symbols(symbols[..end]) + unspaced_symbols(symbols[end..])
-    }
-  }
 }
 
 // No character is split by a mark, or by anything else that's ASCII.
