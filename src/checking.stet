@@ -232,7 +232,12 @@ pub fn checked_pieces(text: Str, source: Str, placeholders: [Placeholder]) -> Li
   }
 
   if not holding.has_something(pieces) { fail :blank }
-  if emptied_pair(pieces, source, placeholders) is some(number) { fail :emptied(number) }
+  if emptied_pair(pieces, source, placeholders) is some(number) {
+    // The pair is still there, since it's required and the marks are acceptable.
+    prove comes_before(marks_among(meaning(text.bytes)), :open(number), :close(number))
+    fail :emptied(number)
+  }
+
   pieces
 }
 
