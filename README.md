@@ -63,15 +63,15 @@ edit, use `carry_over`, which is described below.
 A rewrite may reorder and nest its placeholders freely. It's rejected if it loses a required one,
 invents or repeats one, crosses two pairs, closes a pair before opening it, or has a stray brace.
 
-Marks that come back damaged, as in `Soyez {{1}}vite{{/1}}`, would be printed as words. So the braces
-among a text's words are counted: each `{{`, `}}`, `｛` (U+FF5B) and `｝` (U+FF5D) counts as one. A
-rewrite that has more of them than the text that was sent out may not leave out any pair, even an
-optional one. If it does, it's rejected as having `lost` a pair that it left out. Other look-alikes,
-such as `[1]`, aren't noticed.
+Marks that come back damaged, as in `Soyez {{1}}vite{{/1}}`, would be printed as words. So the
+braces among a text's words are counted: each `{{`, `}}`, `｛` (U+FF5B) and `｝` (U+FF5D) counts as
+one. A rewrite that has more of them than the text that was sent out may not leave out any pair,
+even an optional one. If it does, it's rejected as having `lost` a pair that it left out. Other
+look-alikes, such as `[1]`, aren't noticed.
 
-It's also rejected if it leaves the passage or a required pair with nothing in it. A stretch of text
-*holds something* if, at any depth, it has a single placeholder or a character that isn't invisible.
-A pair's own two marks count for nothing. These characters are *invisible*:
+A rewrite is also rejected if it leaves the passage or a required pair with nothing in it. A stretch
+of text *holds something* if, at any depth, it has a single placeholder or a character that isn't
+invisible. A pair's own two marks count for nothing. These characters are *invisible*:
 
 - whitespace, including no-break and zero-width spaces
 - control characters: U+0000 to U+001F, and U+007F to U+009F
@@ -251,7 +251,7 @@ Proved, for every document and whatever rewrites come back:
   different text came back for the same segment. So it's never accepted when it's blank, empties a
   required pair, or gains braces and leaves out a pair. If it's empty or has only invisible
   characters, its fault is given as `blank`.
-- If no text that comes back has anything but invisible characters, the rebuilt tree is an equal one.
+- If every text that comes back is empty or all invisible, the rebuilt tree is an equal one.
 - One segment's rewrites never decide whether another's are accepted.
 - `kept` lists exactly the segments with no accepted rewrite, once each, in order and with a true
   reason. `unmatched` has exactly the rewrites whose id and source fit no segment.
@@ -269,6 +269,8 @@ Where the proofs stop:
 
 - A rewrite's own passage is whichever one has its id and source. Nothing proves that it was made
   for this version of the document, so after an edit, use `carry_over`.
+- Damaged marks can still be printed, if the rewrite has no more braces than were sent out, or uses
+  other look-alikes, or has the real marks as well.
 - A text that isn't blank may still show a reader nothing. A character that isn't listed above,
   such as a variation selector, is enough to fill a passage or a link. So is any single placeholder,
   even if all the words are gone.
@@ -284,7 +286,8 @@ Where the proofs stop:
 | numbering.stet | The segments that it gives |
 | hinting.stet | Their hints |
 | grammar.stet | What a segment's text means |
-| holding.stet | When a text, or a pair in it, holds something |
+| holding.stet | Which characters are invisible, and when a text or a pair holds something |
+| braces.stet | How the braces among a text's words are counted |
 | checking.stet, rewrites.stet | Which rewrites are accepted, and when a reason is true |
 | placing.stet | What the rebuilt tree should be |
 | protection.stet | How protected elements are counted |
