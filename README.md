@@ -60,8 +60,10 @@ an edit being noticed. If one shifts the ids, a rewrite can land on another pass
 same text, such as another cell that says "Yes", and that isn't reported. So after an
 edit, use `carry_over`, which is described below.
 
-A rewrite may reorder and nest its placeholders freely. It's rejected if it loses a required one,
-invents or repeats one, crosses two pairs, closes a pair before opening it, or has a stray brace.
+A rewrite may reorder its placeholders freely, and move them into or out of a pair. Every
+placeholder is *required*, except the pair of an `optional_inline` element. A rewrite is rejected if
+it loses a required placeholder, invents or repeats one, crosses two pairs, closes a pair before
+opening it, or has a stray brace.
 
 Marks that come back damaged, as in `Soyez {{1}}vite{{/1}}`, would be printed as words. So the
 braces among a text's words are counted: each `{{`, `}}`, `｛` (U+FF5B) and `｝` (U+FF5D) counts as
