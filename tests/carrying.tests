@@ -90,6 +90,15 @@ test "re-wrapping costs no translation, but a no-break space is a change" {
   }
 }
 
+test "a line break beside a link costs no translation, but one just inside it does" {
+  earlier = "p[Read |a[this]]"
+  french: List<Str> = [`Lisez {1}ceci{/1}`]
+  expect outcome(earlier, french, "p[Read\n|a[this]]")
+    == Lists { carried: [(0, `Lisez {1}ceci{/1}`)] }
+  expect outcome(earlier, french, "p[Read |a[\nthis\n]]")
+    == Lists { to_translate: [(0, :new)], left_over: [`Lisez {1}ceci{/1}`] }
+}
+
 test "a translation that only re-wraps its passage is carried as it was written" {
   expect outcome("p[Acme Ltd]", ["Acme  Ltd"], "p[Acme\nLtd]").carried == [(0, "Acme  Ltd")]
 }
@@ -111,6 +120,25 @@ test "a tie is ambiguous, unless the translations all read the same" {
     == Lists { to_translate: [(0, :ambiguous)], left_over: ["Ouvrir"] }
   expect outcome(twice, ["Ouvrir", "\nOuvrir"], "p[Open]")
     == Lists { carried: [(0, "Ouvrir")], to_proofread: [0] }
+}
+
+test "translations that spell a placeholder's number differently don't read the same" {
+  link = "p[Read |a[this]]"
+  expect outcome("{link}{link}", [`Lisez {1}ceci{/1}`, `Lisez {01}ceci{/1}`], link) == Lists {
+    to_translate: [(0, :ambiguous)],
+    left_over: [`Lisez {1}ceci{/1}`, `Lisez {01}ceci{/1}`],
+  }
+}
+
+test "a footnote is a neighbor" {
+  earlier = "p[Tea|note[Hot]]p[Go]p[Beer|note[Cold]]p[Go]p[End]"
+  french: List<Str> = [`Thé{1/}`, "Chaud", "Va", `Bière{1/}`, "Froid", "Allez", "Fin"]
+  expect outcome(earlier, french, "p[Milk|note[Cold]]p[Go]") == Lists {
+    carried: [(1, "Froid"), (2, "Allez")],
+    to_translate: [(0, :new)],
+    to_proofread: [1, 2],
+    left_over: [`Thé{1/}`, "Chaud", "Va", `Bière{1/}`, "Fin"],
+  }
 }
 
 test "position decides only if the two versions read the same throughout" {
@@ -135,6 +163,14 @@ test "tags and protected content play no part, but a placeholder's kind does" {
     to_proofread: [0],
     left_over: ["Vite."],
   }
+}
+
+test "a passage whose protected content changed isn't listed to proofread" {
+  earlier = "p[Wait |code[1] min]"
+  edited = "p[Wait |code[5] min]"
+  french: List<Str> = [`Attendez {1/} minute`]
+  expect outcome(earlier, french, edited) == Lists { carried: [(0, `Attendez {1/} minute`)] }
+  expect_rebuilt(earlier, french, edited, "p[Attendez |code[5] minute]")
 }
 
 test "only what rebuilding would accept is a translation" {

@@ -45,6 +45,20 @@ test "a rewrite may move what's in a pair out of it, or into another" {
     == parse("a[x] b[y|title[Tip]]")
 }
 
+test "a rewrite may put one link inside another" {
+  expect_accepted(
+    "p[Read |a[this] or |a[that].]",
+    `{1}ceci ou {2}cela{/2}{/1}`,
+    "p[a[ceci ou |a[cela]]]",
+  )
+}
+
+test "a zero in front of a placeholder's number changes nothing" {
+  source = "p[Read |a[this]]"
+  expect_accepted(source, `Lisez {01}ceci{/1}`, "p[Lisez |a[ceci]]")
+  expect_rejected(source, `Lisez {01}ceci{/1}{1}`, :repeated(:open(1)))
+}
+
 test "an attribute that's a block stays in its embedded element" {
   expect rebuilt("See img[alt[Cat]title[Tom]]", [`{1/} Voir`, "Chat", "Tomas"]).document
     == parse("img[alt[Chat]title[Tomas]] Voir")
@@ -169,6 +183,12 @@ test "a rewrite that leaves out a pair may have as many braces as were sent out"
   expect_accepted("p[Type \u{ff5b}1\u{ff5d} |em[now]]", `Tapez {{1}}`, `p[Tapez {1}]`)
   expect_rejected(source, `Tapez {{1}} {{1}}vite{{/1}}`, :lost(:open(1)))
   expect_rejected(source, "Tapez \u{ff5b}1\u{ff5d}\u{ff5d}", :lost(:open(1)))
+}
+
+test "damaged marks are printed if they take the place of as many other braces" {
+  source = `p[Type {a}{b} |em[now]]`
+  expect_accepted(source, `Tapez {{1}}vite{{/1}}`, `p[Tapez {1}vite{/1}]`)
+  expect_rejected(source, `Tapez {{a}} {{1}}vite{{/1}}`, :lost(:open(1)))
 }
 
 test "other look-alikes of a mark are just words" {
