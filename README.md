@@ -290,7 +290,7 @@ Where the proofs stop:
 | grammar.stet | What a segment's text means |
 | holding.stet | Which characters are invisible, and when a text or a pair holds something |
 | braces.stet | How the braces among a text's words are counted |
-| checking.stet, rewrites.stet | Which rewrites are accepted, and when a reason is true |
+| acceptance.stet, rewrites.stet | Which rewrites are accepted, and when a reason is true |
 | placing.stet | What the rebuilt tree should be |
 | protection.stet | How protected elements are counted |
 | likeness.stet | When segments read the same, and which candidates count |

@@ -3,14 +3,15 @@
 
 pub module
 
+import ./src/acceptance
 import ./src/carrying
-import ./src/checking
 import ./src/entitlement
 import ./src/holding
 import ./src/notation
 import ./src/numbering
 import ./src/outline { Part }
 import ./src/placing
+import ./src/problems
 import ./src/protection
 import ./src/rebuilding
 import ./src/rewrapping
@@ -24,10 +25,10 @@ pub type Element<Tag: Owned> = tree.Element<Tag>
 pub type Role = tree.Role
 pub type Segment = segments.Segment
 pub type Anchor = segments.Anchor
-pub type Placeholder = checking.Placeholder
+pub type Placeholder = notation.Placeholder
 pub type Rewrite = segments.Rewrite
 pub type Reason = rewrites.Reason
-pub type Problem = checking.Problem
+pub type Problem = problems.Problem
 pub type Mark = notation.Mark
 pub type Carryover = carrying.Carryover
 pub type Pending = carrying.Pending
@@ -149,7 +150,7 @@ pub fn Extraction.carry_over(self, returned: [Rewrite], edited: Extraction<Tag>)
     edited.segments.get(rewrite.id) is some(segment)
       and rewrite.source == segment.text
       and (rewrite.text == segment.text
-        or checking.is_sound(rewrite.text, segment.text, segment.placeholders))
+        or acceptance.is_sound(rewrite.text, segment.text, segment.placeholders))
   } by {
     rewrapping.all_are_written(views.of_part(@root))
     rewrapping.all_are_written(views.of_part(edited.root))

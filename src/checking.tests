@@ -97,16 +97,3 @@ test "what's in an inner pair fills the outer one too, but not the other way rou
   expect check_links(`{1}x{2}{/2}y{/1}`) fails :emptied(2)
   expect check_links("\{2}x\{1}\u{a0}\u{200b}\{/1}\{/2}") fails :emptied(1)
 }
-
-fn message(problem: Problem) -> Text { "{problem}" }
-
-test message {
-  :stray_brace(4)       => "the brace at byte 4 isn't doubled or part of a placeholder"
-  :invented(:single(4)) => `{4/} isn't in the original`
-  :repeated(:open(1))   => `{1} is used more than once`
-  :lost(:close(2))      => `{/2} is missing`
-  :backwards(1)         => `{/1} comes before {1}`
-  :crossed(1, 2)        => `the pairs {1} and {2} cross`
-  :blank                => "the rewrite is blank"
-  :emptied(2)           => `the pair {2} has nothing left in it`
-}

@@ -1,8 +1,15 @@
 // How a segment is written as text. `{1}` and `{/1}` are the two ends of a pair, `{2/}` is a single
 // placeholder, and a brace that belongs to the words is doubled.
 
+import json { Json }
 import scan
 import ./grammar { Symbol, as_words, has_stray, leading_mark, meaning, symbols_in }
+
+// What a number in a segment stands for. Only an optional pair may be left out of a rewrite, and
+// only if the rewrite has no more braces among its words than the segment does.
+pub type Placeholder = pair | optional_pair | single
+
+pub Placeholder is Json
 
 // One occurrence of a placeholder's number in a segment.
 pub type Mark = open(Int) | close(Int) | single(Int)

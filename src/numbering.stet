@@ -1,9 +1,9 @@
 // The segments that a view should give, and how they and their placeholders are numbered. This is
 // only for claims.
 
-import ./checking { Placeholder }
 import ./grammar { Symbol }
 import ./hinting
+import ./notation { Placeholder }
 import ./views { Stretch, View }
 
 // What a segment says. Its id is its position in a list of these.

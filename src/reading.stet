@@ -1,7 +1,7 @@
 // When two texts, or two segments, read the same.
 
-import ./checking { Placeholder }
 import ./likeness { is_spacing, squeezed }
+import ./notation { Placeholder }
 import ./segments { Segment }
 
 // Two segments read the same if these are equal.

@@ -4,9 +4,10 @@
 
 part proofs/rebuilding
 
-import ./checking { Placeholder, still_open }
+import ./acceptance
+import ./checking { still_open }
 import ./grammar { marks_among, symbols_in }
-import ./notation { Mark, Piece }
+import ./notation { Mark, Piece, Placeholder }
 import ./numbering { Content, contents_in, contents_of, contents_within, placeholders_of }
 import ./outline { Part, Run, original }
 import ./placing { Token, contents_of_runs, tokens, tokens_of }

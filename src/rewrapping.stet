@@ -3,16 +3,16 @@
 // The texts of two such segments are equal once all their spacing is taken out. That leaves the
 // marks and the braces as they were, and a pair holds something afterward exactly if it did before.
 
+import ./acceptance
 import ./braces { braces_among, is_brace }
 import ./carrying { Carryover }
-import ./checking
 import ./entitlement
-import ./grammar { Symbol, has_stray, is_writable, marks_among, meaning, spelled, spelling }
+import ./grammar { Symbol, is_writable, marks_among, meaning, spelled, spelling }
 import ./holding { bytes_among, holds_something, inside, shows_nothing }
 import ./likeness { is_spacing, squeezed }
 import ./numbering
 import ./segments { Rewrite, Segment }
-import ./views { Stretch, View }
+import ./views { View }
 
 // It's what the package would write for its meaning, as the text of any extracted segment is.
 pub spec fn is_written(text: [u8]) -> Bool {
@@ -32,13 +32,13 @@ pub proof fn all_suit(
     edited.get(rewrite.id) is some(segment)
       and rewrite.source == segment.text
       and (rewrite.text == segment.text
-        or checking.is_sound(rewrite.text, segment.text, segment.placeholders))
+        or acceptance.is_sound(rewrite.text, segment.text, segment.placeholders))
   } by {
     j = rewrite.id
     prove every i in 0..earlier.size {
       if entitlement.is_carried_from(i, rewrite.text, earlier, returned, edited, j)
           and rewrite.text != edited[j].text {
-        checking.is_sound(rewrite.text, edited[j].text, edited[j].placeholders)
+        acceptance.is_sound(rewrite.text, edited[j].text, edited[j].placeholders)
       }
     } by {
       suits_both(rewrite.text, earlier[i], edited[j])
@@ -49,8 +49,8 @@ pub proof fn all_suit(
 proof fn suits_both(text: Str, made_for: Segment, other: Segment) {
   require is_written(made_for.text.bytes), is_written(other.text.bytes)
   require likeness.read_same(made_for, other)
-  require checking.is_sound(text, made_for.text, made_for.placeholders)
-  claim checking.is_sound(text, other.text, other.placeholders)
+  require acceptance.is_sound(text, made_for.text, made_for.placeholders)
+  claim acceptance.is_sound(text, other.text, other.placeholders)
 
   first = meaning(made_for.text.bytes)
   second = meaning(other.text.bytes)

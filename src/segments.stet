@@ -2,16 +2,18 @@
 // segments.
 
 import json { Json }
-import ./checking { Placeholder, Problem }
+import ./acceptance
+import ./checking
 import ./excerpts { Excerpt }
 import ./grammar
 import ./hinting { hints_of, text_inside, text_of }
 import ./holding
-import ./notation { Piece }
+import ./notation { Piece, Placeholder }
 import ./numbering {
   Content, contents_in, contents_of, contents_within, placeholders_of, symbols_of,
 }
 import ./outline { Part, Run }
+import ./problems { Problem }
 import ./rewrites
 import ./views { View, of_part, of_parts, of_run }
 
@@ -44,10 +46,10 @@ pub fn Segment.rewritten(self, take text: Text) -> Rewrite {
 
 // Says why this text would be rejected, so that an editor can warn before it's sent back.
 pub fn Segment.problem_with(self, text: Str) -> Problem? {
-  spec is_unchanged = text == @text and checking.could_be_sent(text, @placeholders)
+  spec is_unchanged = text == @text and acceptance.could_be_sent(text, @placeholders)
 
-  claim (result is none) == (is_unchanged or checking.is_sound(text, @text, @placeholders))
-  claim if result is some(problem) { checking.has_problem(text, @text, @placeholders, problem) }
+  claim (result is none) == (is_unchanged or acceptance.is_sound(text, @text, @placeholders))
+  claim if result is some(problem) { acceptance.has_problem(text, @text, @placeholders, problem) }
   claim if text.is_blank() { result == :blank }
   claim if holding.shows_nothing(text) and not is_unchanged { result == :blank }
 

@@ -59,7 +59,7 @@ spec fn has_slot<Tag: Owned>(mark: Mark, slots: [Slot<Tag>]) -> Bool {
 }
 
 spec fn fits<Tag: Owned>(marks: [Mark], slots: [Slot<Tag>]) -> Bool {
-  checking.repeats_nothing(marks)
+  acceptance.repeats_nothing(marks)
     and checking.is_nested(marks)
     and (every mark in marks { has_slot(mark, slots) })
     and every i, slot in slots {
