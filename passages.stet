@@ -150,7 +150,7 @@ pub fn Extraction.carry_over(self, returned: [Rewrite], edited: Extraction<Tag>)
     edited.segments.get(rewrite.id) is some(segment)
       and rewrite.source == segment.text
       and (rewrite.text == segment.text
-        or acceptance.is_sound(rewrite.text, segment.text, segment.placeholders))
+        or acceptance.breaks_no_rule(rewrite.text, segment.text, segment.placeholders))
   } by {
     rewrapping.all_are_written(views.of_part(@root))
     rewrapping.all_are_written(views.of_part(edited.root))

@@ -11,10 +11,10 @@ import ./notation { Mark, Placeholder }
 import ./problems { Problem }
 
 // Here and below, `source` is the text that was sent out, and placeholder n is at index n - 1.
-pub spec fn is_sound(text: Str, source: Str, placeholders: [Placeholder]) -> Bool {
+pub spec fn breaks_no_rule(text: Str, source: Str, placeholders: [Placeholder]) -> Bool {
   symbols = meaning(text.bytes)
   not has_stray(symbols)
-    and is_acceptable(marks_among(symbols), placeholders)
+    and marks_fit(marks_among(symbols), placeholders)
     and (every number in 1..=placeholders.size {
       not garbles(number, symbols, source, placeholders)
     })
@@ -22,10 +22,11 @@ pub spec fn is_sound(text: Str, source: Str, placeholders: [Placeholder]) -> Boo
     and every number in 1..=placeholders.size { not empties(number, symbols, source, placeholders) }
 }
 
+// `extract` could have given this text. It has words, though they may all be invisible.
 pub spec fn could_be_sent(text: Str, placeholders: [Placeholder]) -> Bool {
   symbols = meaning(text.bytes)
   not has_stray(symbols)
-    and is_acceptable(marks_among(symbols), placeholders)
+    and marks_fit(marks_among(symbols), placeholders)
     and utf8_chars(holding.bytes_among(symbols)).any(char => not is_blank_char(char))
 }
 
@@ -62,7 +63,8 @@ pub spec fn empties(
     and not holds_something(inside(number, symbols))
 }
 
-pub spec fn is_acceptable(marks: [Mark], placeholders: [Placeholder]) -> Bool {
+// The rules that go by the marks alone, whatever the words are.
+pub spec fn marks_fit(marks: [Mark], placeholders: [Placeholder]) -> Bool {
   invents_nothing(marks, placeholders)
     and repeats_nothing(marks)
     and loses_nothing(marks, placeholders)
@@ -114,7 +116,8 @@ pub spec fn crosses_nothing(marks: [Mark]) -> Bool {
   }
 }
 
-pub spec fn has_problem(
+// This problem would be a true reason to reject the text.
+pub spec fn text_has_problem(
   text: Str,
   source: Str,
   placeholders: [Placeholder],
@@ -127,11 +130,16 @@ pub spec fn has_problem(
     :emptied(number) => comes_before(marks_among(symbols), :open(number), :close(number))
       and empties(number, symbols, source, placeholders)
     :lost(:open(number)) if garbles(number, symbols, source, placeholders) => true
-    else => is_true_of(problem, marks_among(symbols), placeholders)
+    else => marks_have_problem(marks_among(symbols), placeholders, problem)
   }
 }
 
-pub spec fn is_true_of(problem: Problem, marks: [Mark], placeholders: [Placeholder]) -> Bool {
+// The same, for the problems that show in the marks alone.
+pub spec fn marks_have_problem(
+  marks: [Mark],
+  placeholders: [Placeholder],
+  problem: Problem,
+) -> Bool {
   match problem {
     :stray_brace(_) | :blank | :emptied(_) => false
     :invented(mark) => marks.has(mark) and not invents_nothing([mark], placeholders)

@@ -3,8 +3,8 @@
 part proofs/checking
 
 import ./acceptance {
-  comes_before, could_be_sent, crosses_nothing, empties, garbles, has_more_braces, has_problem,
-  invents_nothing, is_acceptable, is_sound, is_true_of, opens_first, repeats_nothing,
+  breaks_no_rule, comes_before, could_be_sent, crosses_nothing, empties, garbles, has_more_braces,
+  invents_nothing, marks_fit, marks_have_problem, opens_first, repeats_nothing, text_has_problem,
 }
 import ./braces
 import ./grammar { marks_among, meaning, symbols_in }
@@ -12,15 +12,15 @@ import ./holding { shows_nothing }
 import ./notation { Mark, Piece, Placeholder }
 import ./problems { Problem }
 
-// Reads a rewrite, and fails unless it's safe to put in the document.
+// Reads a rewrite, and fails if it breaks a rule.
 pub fn checked_pieces(text: Str, source: Str, placeholders: [Placeholder]) -> List<Piece>
     fails Problem {
-  claim succeeds == is_sound(text, source, placeholders)
+  claim succeeds == breaks_no_rule(text, source, placeholders)
   claim if succeeds {
-    symbols_in(result) == meaning(text.bytes) and is_safe(result, placeholders)
+    symbols_in(result) == meaning(text.bytes) and can_be_assembled(result, placeholders)
   }
 
-  claim if fails problem { has_problem(text, source, placeholders, problem) }
+  claim if fails problem { text_has_problem(text, source, placeholders, problem) }
   claim if shows_nothing(text) { fails :blank }
 
   // This comes first, so that "not translated yet" is never reported as a lost placeholder.
@@ -38,7 +38,7 @@ pub fn checked_pieces(text: Str, source: Str, placeholders: [Placeholder]) -> Li
 
   if not holding.has_something(pieces) { fail :blank }
   if emptied_pair(pieces, source, placeholders) is some(number) {
-    // The pair is still there, since it's required and the marks are acceptable.
+    // The pair is still there, since it's required and the marks fit.
     prove comes_before(marks_among(meaning(text.bytes)), :open(number), :close(number))
     fail :emptied(number)
   }
@@ -106,9 +106,9 @@ fn marks_in(pieces: [Piece]) -> List<Mark> {
 }
 
 fn checked_marks(marks: [Mark], placeholders: [Placeholder]) -> Set<Mark> fails Problem {
-  claim succeeds == is_acceptable(marks, placeholders)
+  claim succeeds == marks_fit(marks, placeholders)
   claim if succeeds { is_nested(marks) }
-  claim if fails problem { is_true_of(problem, marks, placeholders) }
+  claim if fails problem { marks_have_problem(marks, placeholders, problem) }
   claim if succeeds {
     every mark: Mark { result.has(mark) == marks.has(mark) }
   }
@@ -129,7 +129,7 @@ fn is_offered(mark: Mark, placeholders: [Placeholder]) -> Bool {
 
 fn used_marks(marks: [Mark], placeholders: [Placeholder]) -> Set<Mark> fails Problem {
   claim succeeds == (invents_nothing(marks, placeholders) and repeats_nothing(marks))
-  claim if fails problem { is_true_of(problem, marks, placeholders) }
+  claim if fails problem { marks_have_problem(marks, placeholders, problem) }
   claim if succeeds {
     every mark: Mark { result.has(mark) == marks.has(mark) }
   }
@@ -162,7 +162,7 @@ fn check_nesting(marks: [Mark]) fails Problem {
   claim succeeds == (opens_first(marks) and crosses_nothing(marks))
   claim if succeeds { is_nested(marks) }
   claim if fails problem {
-    problem is :backwards(_) | :crossed(_, _) and is_true_of(problem, marks, [])
+    problem is :backwards(_) | :crossed(_, _) and marks_have_problem(marks, [], problem)
   }
 
   var unclosed = List<Int>()

@@ -26,7 +26,9 @@ pub spec fn changes_nothing(outcomes: [Outcome]) -> Bool {
 // Each of these passages has an outcome, from `first_id` on, and any new wording fits its markup.
 pub spec fn are_covered(passages: [Content], outcomes: [Outcome], first_id: Int) -> Bool {
   0 <= first_id and first_id + passages.size <= outcomes.size and every i, passage in passages {
-    if outcomes[first_id + i] is :changed(pieces) { checking.is_safe(pieces, passage.placeholders) }
+    if outcomes[first_id + i] is :changed(pieces) {
+      checking.can_be_assembled(pieces, passage.placeholders)
+    }
   }
 }
 

@@ -32,13 +32,13 @@ pub proof fn all_suit(
     edited.get(rewrite.id) is some(segment)
       and rewrite.source == segment.text
       and (rewrite.text == segment.text
-        or acceptance.is_sound(rewrite.text, segment.text, segment.placeholders))
+        or acceptance.breaks_no_rule(rewrite.text, segment.text, segment.placeholders))
   } by {
     j = rewrite.id
     prove every i in 0..earlier.size {
       if entitlement.is_carried_from(i, rewrite.text, earlier, returned, edited, j)
           and rewrite.text != edited[j].text {
-        acceptance.is_sound(rewrite.text, edited[j].text, edited[j].placeholders)
+        acceptance.breaks_no_rule(rewrite.text, edited[j].text, edited[j].placeholders)
       }
     } by {
       suits_both(rewrite.text, earlier[i], edited[j])
@@ -49,8 +49,8 @@ pub proof fn all_suit(
 proof fn suits_both(text: Str, made_for: Segment, other: Segment) {
   require is_written(made_for.text.bytes), is_written(other.text.bytes)
   require likeness.read_same(made_for, other)
-  require acceptance.is_sound(text, made_for.text, made_for.placeholders)
-  claim acceptance.is_sound(text, other.text, other.placeholders)
+  require acceptance.breaks_no_rule(text, made_for.text, made_for.placeholders)
+  claim acceptance.breaks_no_rule(text, other.text, other.placeholders)
 
   first = meaning(made_for.text.bytes)
   second = meaning(other.text.bytes)

@@ -34,7 +34,7 @@ pub spec fn is_usable(id: Int, segment: Segment, rewrites: [Rewrite]) -> Bool {
   texts.size > 0
     and (every text in texts { text == texts[0] })
     and (texts[0] == segment.text
-      or acceptance.is_sound(texts[0], segment.text, segment.placeholders))
+      or acceptance.breaks_no_rule(texts[0], segment.text, segment.placeholders))
 }
 
 // Says whether this is the right outcome for a segment for which these texts were returned.
@@ -46,14 +46,14 @@ pub spec fn is_due(outcome: Outcome, segment: Segment, texts: [Text]) -> Bool {
     :kept(:conflicting) => texts.size > 0 and not is_agreed
     :unchanged => is_agreed and not is_new
     :kept(:rejected(problem)) => is_new
-      and not acceptance.is_sound(texts[0], segment.text, segment.placeholders)
-      and acceptance.has_problem(texts[0], segment.text, segment.placeholders, problem)
+      and not acceptance.breaks_no_rule(texts[0], segment.text, segment.placeholders)
+      and acceptance.text_has_problem(texts[0], segment.text, segment.placeholders, problem)
       and (problem == :blank or not shows_nothing(texts[0]))
     :changed(pieces) => is_new
       and not shows_nothing(texts[0])
-      and acceptance.is_sound(texts[0], segment.text, segment.placeholders)
+      and acceptance.breaks_no_rule(texts[0], segment.text, segment.placeholders)
       and grammar.symbols_in(pieces) == grammar.meaning(texts[0].bytes)
-      and checking.is_safe(pieces, segment.placeholders)
+      and checking.can_be_assembled(pieces, segment.placeholders)
   }
 }
 

@@ -48,8 +48,11 @@ pub fn Segment.rewritten(self, take text: Text) -> Rewrite {
 pub fn Segment.problem_with(self, text: Str) -> Problem? {
   spec is_unchanged = text == @text and acceptance.could_be_sent(text, @placeholders)
 
-  claim (result is none) == (is_unchanged or acceptance.is_sound(text, @text, @placeholders))
-  claim if result is some(problem) { acceptance.has_problem(text, @text, @placeholders, problem) }
+  claim (result is none) == (is_unchanged or acceptance.breaks_no_rule(text, @text, @placeholders))
+  claim if result is some(problem) {
+    acceptance.text_has_problem(text, @text, @placeholders, problem)
+  }
+
   claim if text.is_blank() { result == :blank }
   claim if holding.shows_nothing(text) and not is_unchanged { result == :blank }
 

@@ -2,13 +2,14 @@
 
 part of checking
 
-pub spec fn is_safe(pieces: [Piece], placeholders: [Placeholder]) -> Bool {
+// All that rebuilding needs to know of a rewrite, to turn its pieces into nodes.
+pub spec fn can_be_assembled(pieces: [Piece], placeholders: [Placeholder]) -> Bool {
   marks = marks_among(symbols_in(pieces))
-  placeholders.size <= Size.max_items() and is_acceptable(marks, placeholders) and is_nested(marks)
+  placeholders.size <= Size.max_items() and marks_fit(marks, placeholders) and is_nested(marks)
 }
 
 // Read from left to right, each close is for the innermost open pair, and none is left open.
-// Rebuilding relies on this, which follows from being acceptable.
+// This is true of any marks that fit.
 pub spec fn is_nested(marks: [Mark]) -> Bool {
   still_open(marks).is_empty() and closes_innermost(marks)
 }

@@ -34,7 +34,7 @@ proof fn passage_is_covered<Tag: Owned>(run: Run<Tag>, outcomes: [Outcome], id: 
 
   claim are_covered(inner, outcomes, id + Int(run.is_passage))
   claim if run.is_passage and outcomes[id] is :changed(pieces) {
-    checking.is_safe(pieces, placeholders_of(of_parts(run.parts)))
+    checking.can_be_assembled(pieces, placeholders_of(of_parts(run.parts)))
   }
 }
 
