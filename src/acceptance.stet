@@ -13,13 +13,12 @@ import ./problems { Problem }
 // Here and below, `source` is the text that was sent out, and placeholder n is at index n - 1.
 pub spec fn breaks_no_rule(text: Str, source: Str, placeholders: [Placeholder]) -> Bool {
   symbols = meaning(text.bytes)
+  sent = sent_symbols(source)
   not has_stray(symbols)
     and marks_fit(marks_among(symbols), placeholders)
-    and (every number in 1..=placeholders.size {
-      not garbles(number, symbols, source, placeholders)
-    })
+    and (every number in 1..=placeholders.size { not garbles(number, symbols, sent, placeholders) })
     and holds_something(symbols)
-    and every number in 1..=placeholders.size { not empties(number, symbols, source, placeholders) }
+    and every number in 1..=placeholders.size { not empties(number, symbols, sent, placeholders) }
 }
 
 // `extract` could have given this text. It has words, though they may all be invisible.
@@ -30,35 +29,34 @@ pub spec fn could_be_sent(text: Str, placeholders: [Placeholder]) -> Bool {
     and utf8_chars(holding.bytes_among(symbols)).any(char => not is_blank_char(char))
 }
 
+// What a rewrite is compared with. Only a segment that `extract` didn't make can have a stray
+// brace, and its text counts as empty, so it excuses no brace and has no pair to empty.
+pub spec fn sent_symbols(source: Str) -> [Symbol] {
+  symbols = meaning(source.bytes)
+  if has_stray(symbols) { [] } else { symbols }
+}
+
 // An optional pair is left out, and the words have gained braces, so its marks may be among them.
 pub spec fn garbles(
   number: Int,
   symbols: [Symbol],
-  source: Str,
+  sent: [Symbol],
   placeholders: [Placeholder],
 ) -> Bool {
   1 <= number <= placeholders.size
     and placeholders[number - 1] == :optional_pair
     and not marks_among(symbols).has(:open(number))
-    and has_more_braces(symbols, source)
+    and braces_among(symbols) > braces_among(sent)
 }
 
-pub spec fn has_more_braces(symbols: [Symbol], source: Str) -> Bool {
-  opaque
-
-  sent = meaning(source.bytes)
-  braces_among(symbols) > if has_stray(sent) { 0 } else { braces_among(sent) }
-}
-
+// A required pair held something when it was sent out, and now holds nothing.
 pub spec fn empties(
   number: Int,
   symbols: [Symbol],
-  source: Str,
+  sent: [Symbol],
   placeholders: [Placeholder],
 ) -> Bool {
-  sent = meaning(source.bytes)
   placeholders.get(number - 1) is some(:pair)
-    and not has_stray(sent)
     and holds_something(inside(number, sent))
     and not holds_something(inside(number, symbols))
 }
@@ -124,12 +122,13 @@ pub spec fn text_has_problem(
   problem: Problem,
 ) -> Bool {
   symbols = meaning(text.bytes)
+  sent = sent_symbols(source)
   match problem {
     :stray_brace(offset) => symbols.last() == Symbol.stray(text.size - offset)
     :blank => not has_stray(symbols) and not holds_something(symbols)
     :emptied(number) => comes_before(marks_among(symbols), :open(number), :close(number))
-      and empties(number, symbols, source, placeholders)
-    :lost(:open(number)) if garbles(number, symbols, source, placeholders) => true
+      and empties(number, symbols, sent, placeholders)
+    :lost(:open(number)) if garbles(number, symbols, sent, placeholders) => true
     else => marks_have_problem(marks_among(symbols), placeholders, problem)
   }
 }

@@ -3,8 +3,8 @@
 part proofs/checking
 
 import ./acceptance {
-  breaks_no_rule, comes_before, could_be_sent, crosses_nothing, empties, garbles, has_more_braces,
-  invents_nothing, marks_fit, marks_have_problem, opens_first, repeats_nothing, text_has_problem,
+  breaks_no_rule, comes_before, could_be_sent, crosses_nothing, empties, garbles, invents_nothing,
+  marks_fit, marks_have_problem, opens_first, repeats_nothing, sent_symbols, text_has_problem,
 }
 import ./braces
 import ./grammar { marks_among, meaning, symbols_in }
@@ -31,13 +31,19 @@ pub fn checked_pieces(text: Str, source: Str, placeholders: [Placeholder]) -> Li
 
   pieces = notation.read(text) catch stray { fail :stray_brace(stray.offset) }
   used = checked_marks(marks_in(pieces), placeholders)
-  if left_out_pair(used, placeholders) is some(number) and gains_braces(pieces, source) {
-    prove garbles(number, meaning(text.bytes), source, placeholders)
-    fail :lost(:open(number))
+  if not holding.has_something(pieces) { fail :blank }
+
+  // The last two rules need the source, which is only worth reading if one of them could apply.
+  suspect = suspect_pair(pieces, used, placeholders)
+  if suspect is none and not placeholders.has(:pair) { return pieces }
+
+  sent = sent_pieces(source)
+  if suspect is some(pair) and pair.brace_count > braces.count(sent) {
+    prove garbles(pair.number, meaning(text.bytes), sent_symbols(source), placeholders)
+    fail :lost(:open(pair.number))
   }
 
-  if not holding.has_something(pieces) { fail :blank }
-  if emptied_pair(pieces, source, placeholders) is some(number) {
+  if emptied_pair(pieces, sent, placeholders) is some(number) {
     // The pair is still there, since it's required and the marks fit.
     prove comes_before(marks_among(meaning(text.bytes)), :open(number), :close(number))
     fail :emptied(number)
@@ -57,6 +63,21 @@ pub fn is_passage(text: Str, placeholders: [Placeholder]) -> Bool {
   not holding.joined_words(pieces).is_blank()
 }
 
+fn sent_pieces(source: Str) -> List<Piece> {
+  claim symbols_in(result) == sent_symbols(source)
+
+  notation.read(source) catch _ { [] }
+}
+
+// An optional pair that's left out of a rewrite whose words have braces, which may be its marks.
+type Suspect { number: Int, brace_count: Int }
+
+fn suspect_pair(pieces: [Piece], used: Set<Mark>, placeholders: [Placeholder]) -> Suspect? {
+  number = try left_out_pair(used, placeholders)
+  brace_count = braces.count(pieces)
+  if brace_count > 0 { Suspect { number, brace_count } } else { none }
+}
+
 fn left_out_pair(used: Set<Mark>, placeholders: [Placeholder]) -> Int? {
   for i, placeholder in placeholders {
     if placeholder == :optional_pair and not used.has(:open(i + 1)) { return i + 1 }
@@ -65,32 +86,16 @@ fn left_out_pair(used: Set<Mark>, placeholders: [Placeholder]) -> Int? {
   none
 }
 
-fn gains_braces(pieces: [Piece], source: Str) -> Bool {
-  claim result == has_more_braces(symbols_in(pieces), source)
-
-  count = braces.count(pieces)
-  if count == 0 { return false }
-
-  // Only a segment that `extract` didn't make can be unreadable, and then it excuses no brace.
-  sent = notation.read(source) catch _ { return true }
-  count > braces.count(sent)
-}
-
-fn emptied_pair(pieces: [Piece], source: Str, placeholders: [Placeholder]) -> Int? {
-  spec symbols = symbols_in(pieces)
-
+fn emptied_pair(pieces: [Piece], sent: [Piece], placeholders: [Placeholder]) -> Int? {
   claim match result {
-    some(number) => empties(number, symbols, source, placeholders)
+    some(number) => empties(number, symbols_in(pieces), symbols_in(sent), placeholders)
     none => every number in 1..=placeholders.size {
-      not empties(number, symbols, source, placeholders)
+      not empties(number, symbols_in(pieces), symbols_in(sent), placeholders)
     }
   }
 
   if not placeholders.has(:pair) { return none }
   is_filled = holding.filled_pairs(pieces, placeholders.size)
-
-  // Only a segment that `extract` didn't make can be unreadable, and then it has no pair to empty.
-  sent = notation.read(source) catch _ { return none }
   was_filled = holding.filled_pairs(sent, placeholders.size)
   for i, placeholder in placeholders {
     if placeholder == :pair and was_filled[i] and not is_filled[i] { return i + 1 }
