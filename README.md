@@ -287,6 +287,7 @@ Where the proofs stop:
 | views.stet | What may be shown of a document, and where its passages end |
 | numbering.stet | The segments that it gives |
 | hinting.stet | Their hints |
+| spacing.stet | How spacing is squeezed, in hints and in texts that are compared |
 | grammar.stet | What a segment's text means |
 | holding.stet | Which characters are invisible, and when a text or a pair holds something |
 | braces.stet | How the braces among a text's words are counted |

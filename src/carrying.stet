@@ -8,6 +8,7 @@ import ./likeness
 import ./reading
 import ./rewrites
 import ./segments { Rewrite, Segment }
+import ./spacing
 
 // The first three lists are in the edited version's order, and have its ids.
 pub data Carryover {

@@ -2,9 +2,10 @@
 // claims. As in likeness.stet, `i` is an earlier segment's id, and `j` is an edited one's.
 
 import ./carrying { Carryover, PendingReason }
-import ./likeness { counts, is_candidate, score, squeezed }
+import ./likeness { counts, is_candidate, score }
 import ./rewrites
 import ./segments { Rewrite, Segment }
+import ./spacing { squeezed }
 
 pub spec fn translation(earlier: [Segment], returned: [Rewrite], i: Int) -> Text? {
   segment = try earlier.get(i)

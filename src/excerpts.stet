@@ -2,7 +2,8 @@
 
 part proofs/excerpts
 
-import ./hinting { ends_in_gap, hint_for, is_spacing, shortened, squeezed }
+import ./hinting { hint_for, shortened }
+import ./spacing { ends_in_gap, is_spacing, squeezed }
 
 const max_kept = 40
 

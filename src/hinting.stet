@@ -1,6 +1,7 @@
 // The hints that a view should give. This is only for claims, and texts here are lists of code
 // points. A view has nothing from inside a protected element, so neither has a hint.
 
+import ./spacing { squeezed }
 import ./views { View }
 
 // One for each placeholder of a passage, in the order of their numbers.
@@ -32,18 +33,3 @@ pub spec fn hint_for(text: [Int]) -> [Int] { shortened(squeezed(text)) }
 pub spec fn shortened(text: [Int]) -> [Int] {
   if text.size > 40 { text[..40] + ['…'] } else { text }
 }
-
-pub spec fn is_spacing(char: Int) -> Bool {
-  char == ' ' or char == '\t' or char == '\r' or char == '\n'
-}
-
-// A text's other characters, with one space between any two that had spacing between them.
-pub spec fn squeezed(text: [Int]) -> [Int] {
-  last = text.last() else return []
-  earlier = text[..text.size - 1]
-  done = squeezed(earlier)
-  if is_spacing(last) { return done }
-  if done.size > 0 and ends_in_gap(earlier) { done + [' ', last] } else { done + [last] }
-}
-
-pub spec fn ends_in_gap(text: [Int]) -> Bool { text.last() is some(char) and is_spacing(char) }

@@ -2,20 +2,7 @@
 // for claims, and shares no code with reading.stet or candidates.stet.
 
 import ./segments { Segment }
-
-pub spec fn is_spacing(byte: u8) -> Bool {
-  byte == ' ' or byte == '\t' or byte == '\r' or byte == '\n'
-}
-
-// A text's other bytes, with one space between any two that had spacing between them.
-pub spec fn squeezed(text: [u8]) -> [u8] {
-  last = text.last() else return []
-  earlier = text[..text.size - 1]
-  done = squeezed(earlier)
-  if is_spacing(last) { return done }
-  follows_gap = done.size > 0 and earlier.last() is some(byte) and is_spacing(byte)
-  if follows_gap { done + [' ', last] } else { done + [last] }
-}
+import ./spacing { squeezed }
 
 pub spec fn read_same(a: Segment, b: Segment) -> Bool {
   squeezed(a.text.bytes) == squeezed(b.text.bytes) and a.placeholders == b.placeholders

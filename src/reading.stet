@@ -1,8 +1,8 @@
 // When two texts, or two segments, read the same.
 
-import ./likeness { is_spacing, squeezed }
 import ./notation { Placeholder }
 import ./segments { Segment }
+import ./spacing { is_spacing, squeezed }
 
 // Two segments read the same if these are equal.
 pub data Reading { text: List<u8>, placeholders: List<Placeholder> }

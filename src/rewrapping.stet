@@ -9,9 +9,10 @@ import ./carrying { Carryover }
 import ./entitlement
 import ./grammar { Symbol, is_writable, marks_among, meaning, spelled, spelling }
 import ./holding { bytes_among, holds_something, inside, shows_nothing }
-import ./likeness { is_spacing, squeezed }
+import ./likeness
 import ./numbering
 import ./segments { Rewrite, Segment }
+import ./spacing { is_spacing, squeezed }
 import ./views { View }
 
 // It's what the package would write for its meaning, as the text of any extracted segment is.
@@ -112,7 +113,7 @@ spec fn unspaced_symbols(symbols: [Symbol]) -> [Symbol] {
 
 proof fn squeezing_only_changes_spacing(text: [u8]) {
   decreases text.size
-  claim unspaced(squeezed(text)) == unspaced(text)
+  claim squeezed(text).filter(byte => not is_spacing(byte)) == unspaced(text)
 
   if text.last() is some(last) { squeezing_only_changes_spacing(text[..text.size - 1]) }
 }

@@ -7,7 +7,7 @@ spec fn are_wordings(wordings: [Int], translations: [Text?]) -> Bool {
     every b in 0..wordings.size {
       (wordings[a] == wordings[b]) == match (translations[a], translations[b]) {
         (some(first), some(second)) =>
-          likeness.squeezed(first.bytes) == likeness.squeezed(second.bytes)
+          spacing.squeezed(first.bytes) == spacing.squeezed(second.bytes)
         (none, none) => true
         else => false
       }
