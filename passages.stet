@@ -149,8 +149,7 @@ pub fn Extraction.carry_over(self, returned: [Rewrite], edited: Extraction<Tag>)
   claim every rewrite in result.carried {
     edited.segments.get(rewrite.id) is some(segment)
       and rewrite.source == segment.text
-      and (rewrite.text == segment.text
-        or acceptance.breaks_no_rule(rewrite.text, segment.text, segment.placeholders))
+      and acceptance.suits(rewrite.text, segment)
   } by {
     rewrapping.all_are_written(views.of_part(@root))
     rewrapping.all_are_written(views.of_part(edited.root))

@@ -9,6 +9,12 @@ import ./grammar { Symbol, has_stray, marks_among, meaning }
 import ./holding { holds_something, inside }
 import ./notation { Mark, Placeholder }
 import ./problems { Problem }
+import ./segments { Segment }
+
+// Rebuilding accepts this text for the segment, unless a different one comes back too.
+pub spec fn suits(text: Str, segment: Segment) -> Bool {
+  text == segment.text or breaks_no_rule(text, segment.text, segment.placeholders)
+}
 
 // Here and below, `source` is the text that was sent out, and placeholder n is at index n - 1.
 pub spec fn breaks_no_rule(text: Str, source: Str, placeholders: [Placeholder]) -> Bool {

@@ -32,8 +32,7 @@ pub proof fn all_suit(
   claim every rewrite in lists.carried {
     edited.get(rewrite.id) is some(segment)
       and rewrite.source == segment.text
-      and (rewrite.text == segment.text
-        or acceptance.breaks_no_rule(rewrite.text, segment.text, segment.placeholders))
+      and acceptance.suits(rewrite.text, segment)
   } by {
     j = rewrite.id
     prove every i in 0..earlier.size {
@@ -42,12 +41,12 @@ pub proof fn all_suit(
         acceptance.breaks_no_rule(rewrite.text, edited[j].text, edited[j].placeholders)
       }
     } by {
-      suits_both(rewrite.text, earlier[i], edited[j])
+      rules_ignore_rewrapping(rewrite.text, earlier[i], edited[j])
     }
   }
 }
 
-proof fn suits_both(text: Str, made_for: Segment, other: Segment) {
+proof fn rules_ignore_rewrapping(text: Str, made_for: Segment, other: Segment) {
   require is_written(made_for.text.bytes), is_written(other.text.bytes)
   require likeness.read_same(made_for, other)
   require acceptance.breaks_no_rule(text, made_for.text, made_for.placeholders)

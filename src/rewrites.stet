@@ -33,8 +33,7 @@ pub spec fn is_usable(id: Int, segment: Segment, rewrites: [Rewrite]) -> Bool {
   texts = texts_for(id, segment, rewrites)
   texts.size > 0
     and (every text in texts { text == texts[0] })
-    and (texts[0] == segment.text
-      or acceptance.breaks_no_rule(texts[0], segment.text, segment.placeholders))
+    and acceptance.suits(texts[0], segment)
 }
 
 // Says whether this is the right outcome for a segment for which these texts were returned.
