@@ -110,7 +110,7 @@ pub fn Extraction.rebuild<Tag: Owned + Copy>(self, returned: [Rewrite]) -> Rebui
   claim every i in 1..result.kept.size { result.kept[i - 1].id < result.kept[i].id }
   claim every kept in result.kept {
     @segments.get(kept.id) is some(segment)
-      and rewrites.is_due(
+      and rewrites.is_right_outcome(
         :kept(kept.reason),
         segment,
         rewrites.texts_for(kept.id, segment, returned),

@@ -110,8 +110,8 @@ pub proof fn outcomes_ignore_hints(segment: Segment, hints: List<Text>, returned
   claim rewrites.is_usable(segment.id, segment, returned)
     == rewrites.is_usable(other.id, other, returned)
   claim every outcome: Outcome {
-    rewrites.is_due(outcome, segment, rewrites.texts_for(segment.id, segment, returned))
-      == rewrites.is_due(outcome, other, rewrites.texts_for(other.id, other, returned))
+    rewrites.is_right_outcome(outcome, segment, rewrites.texts_for(segment.id, segment, returned))
+      == rewrites.is_right_outcome(outcome, other, rewrites.texts_for(other.id, other, returned))
   }
 }
 

@@ -5,7 +5,7 @@
 // leaves out no pair. And it doesn't leave the passage or a required pair with nothing in it.
 
 import ./braces { braces_among }
-import ./grammar { Symbol, has_stray, marks_among, meaning }
+import ./grammar { Symbol, bytes_among, has_stray, marks_among, meaning }
 import ./holding { holds_something, inside }
 import ./notation { Mark, Placeholder }
 import ./problems { Problem }
@@ -32,7 +32,7 @@ pub spec fn could_be_sent(text: Str, placeholders: [Placeholder]) -> Bool {
   symbols = meaning(text.bytes)
   not has_stray(symbols)
     and marks_fit(marks_among(symbols), placeholders)
-    and utf8_chars(holding.bytes_among(symbols)).any(char => not is_blank_char(char))
+    and utf8_chars(bytes_among(symbols)).any(char => not is_blank_char(char))
 }
 
 // What a rewrite is compared with. Only a segment that `extract` didn't make can have a stray

@@ -1,7 +1,7 @@
 // Counts the braces among a text's words. New ones may be what's left of a pair's damaged marks.
 
-import ./grammar { Symbol, symbols_in }
-import ./holding { bytes_among }
+import ./grammar { Symbol, bytes_among, symbols_in }
+import ./holding
 import ./notation { Piece }
 
 // The last two are the full-width braces.

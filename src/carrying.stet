@@ -65,7 +65,9 @@ pub fn carry_over(earlier: [Segment], returned: [Rewrite], edited: [Segment]) ->
     }
 
     invariant every j in 0..id { scores[j] is none or scores[j] == best[j]?.score }
-    invariant every rewrite in carried { entitlement.is_due(rewrite, earlier, returned, edited) }
+    invariant every rewrite in carried {
+      entitlement.is_rightly_carried(rewrite, earlier, returned, edited)
+    }
 
     // Each segment that got no rewrite has a true reason.
     invariant every pending in to_translate {

@@ -31,7 +31,7 @@ pub fn checked_pieces(text: Str, source: Str, placeholders: [Placeholder]) -> Li
 
   pieces = notation.read(text) catch stray { fail :stray_brace(stray.offset) }
   used = checked_marks(marks_in(pieces), placeholders)
-  if not holding.has_something(pieces) { fail :blank }
+  if not holding.pieces_hold_something(pieces) { fail :blank }
 
   // The last two rules need the source, which is only worth reading if one of them could apply.
   suspect = suspect_pair(pieces, used, placeholders)

@@ -82,7 +82,7 @@ pub spec fn are_rising(ids: [Int], end: Int) -> Bool {
   }
 }
 
-pub spec fn is_due(
+pub spec fn is_rightly_carried(
   rewrite: Rewrite,
   earlier: [Segment],
   returned: [Rewrite],
@@ -122,7 +122,7 @@ pub spec fn is_right(
   edited: [Segment],
 ) -> Bool {
   lists_each_once(lists, edited)
-    and (every rewrite in lists.carried { is_due(rewrite, earlier, returned, edited) })
+    and (every rewrite in lists.carried { is_rightly_carried(rewrite, earlier, returned, edited) })
     and (every pending in lists.to_translate {
       is_true_reason(pending.reason, earlier, returned, edited, pending.id)
     })

@@ -51,6 +51,10 @@ pub spec fn marks_among(symbols: [Symbol]) -> [Mark] {
   symbols.filter_map(symbol => if symbol is :mark(mark) { mark } else { none })
 }
 
+pub spec fn bytes_among(symbols: [Symbol]) -> [u8] {
+  symbols.filter_map(symbol => if symbol is :byte(byte) { byte } else { none })
+}
+
 pub spec fn has_stray(symbols: [Symbol]) -> Bool { symbols.any(symbol => symbol is :stray(_)) }
 
 pub spec fn spelled(symbols: [Symbol]) -> [u8] { symbols.flat_map(symbol => spelling(symbol)) }

@@ -2,7 +2,7 @@
 
 part proofs/holding
 
-import ./grammar { Symbol, as_words, marks_among, symbols_in }
+import ./grammar { Symbol, as_words, bytes_among, marks_among, symbols_in }
 import ./notation { Mark, Piece }
 
 // Any other character counts as visible, even one that shows nothing.
@@ -20,10 +20,6 @@ pub spec fn shows_nothing(text: [u8]) -> Bool {
 // There's a single placeholder, or a visible character. A pair's marks don't count.
 pub spec fn holds_something(symbols: [Symbol]) -> Bool {
   marks_among(symbols).any(mark => mark is :single(_)) or not shows_nothing(bytes_among(symbols))
-}
-
-pub spec fn bytes_among(symbols: [Symbol]) -> [u8] {
-  symbols.filter_map(symbol => if symbol is :byte(byte) { byte } else { none })
 }
 
 // What's between the two ends of a pair, at any depth. It's empty if there's no such pair.
@@ -48,11 +44,11 @@ pub fn joined_words(pieces: [Piece]) -> Text {
   joined
 }
 
-pub fn has_something(pieces: [Piece]) -> Bool {
+pub fn pieces_hold_something(pieces: [Piece]) -> Bool {
   claim result == holds_something(symbols_in(pieces))
 
   proof holding_goes_by_pieces(pieces)
-  pieces.any(piece => is_something(piece))
+  pieces.any(piece => is_single_or_visible(piece))
 }
 
 // Says of each of the numbers from 1 to `count` whether it's a pair that holds something. This
@@ -66,12 +62,12 @@ pub fn filled_pairs(pieces: [Piece], count: Size) -> List<Bool> {
   // A pair holds something if more has been seen at its end than at its start.
   var seen = 0, seen_at = Map<Mark, Int>()
   for at, piece in pieces {
-    invariant seen == pieces[..at].count(done => is_something(done))
+    invariant seen == pieces[..at].count(done => is_single_or_visible(done))
     invariant every mark: Mark {
       if mark is not :single(_) { seen_at.get(mark) == seen_before(mark, pieces[..at]) }
     }
 
-    if is_something(piece) {
+    if is_single_or_visible(piece) {
       seen += 1
     } else if piece is :mark(mark) {
       _ = seen_at.get_or_insert(mark, seen)
@@ -94,7 +90,7 @@ pub fn filled_pairs(pieces: [Piece], count: Size) -> List<Bool> {
   })
 }
 
-fn is_something(piece: Piece) -> Bool {
+fn is_single_or_visible(piece: Piece) -> Bool {
   match piece {
     :words(words) => has_visible_char(words)
     :mark(mark) => mark is :single(_)

@@ -7,8 +7,8 @@ import ./acceptance
 import ./braces { braces_among, is_brace }
 import ./carrying { Carryover }
 import ./entitlement
-import ./grammar { Symbol, is_writable, marks_among, meaning, spelled, spelling }
-import ./holding { bytes_among, holds_something, inside, shows_nothing }
+import ./grammar { Symbol, bytes_among, is_writable, marks_among, meaning, spelled, spelling }
+import ./holding { holds_something, inside, shows_nothing }
 import ./likeness
 import ./numbering
 import ./segments { Rewrite, Segment }

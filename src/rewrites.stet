@@ -37,7 +37,7 @@ pub spec fn is_usable(id: Int, segment: Segment, rewrites: [Rewrite]) -> Bool {
 }
 
 // Says whether this is the right outcome for a segment for which these texts were returned.
-pub spec fn is_due(outcome: Outcome, segment: Segment, texts: [Text]) -> Bool {
+pub spec fn is_right_outcome(outcome: Outcome, segment: Segment, texts: [Text]) -> Bool {
   is_agreed = texts.size > 0 and every text in texts { text == texts[0] }
   is_new = is_agreed and texts[0] != segment.text
   match outcome {
@@ -60,7 +60,7 @@ pub spec fn is_due(outcome: Outcome, segment: Segment, texts: [Text]) -> Bool {
 pub fn outcomes(segments: [Segment], rewrites: [Rewrite]) -> List<Outcome> {
   claim result.size == segments.size
   claim every id, segment in segments {
-    is_due(result[id], segment, texts_for(id, segment, rewrites))
+    is_right_outcome(result[id], segment, texts_for(id, segment, rewrites))
   }
 
   // Repeating a rewrite changes nothing.
@@ -83,7 +83,7 @@ pub fn outcomes(segments: [Segment], rewrites: [Rewrite]) -> List<Outcome> {
 }
 
 fn outcome(segment: Segment, texts: [Text]) -> Outcome {
-  claim is_due(result, segment, texts)
+  claim is_right_outcome(result, segment, texts)
 
   text = texts.first() else return :kept(:not_returned)
 

@@ -41,7 +41,7 @@ pub proof fn invisible_text_holds_nothing(text: Str) {
 proof fn holding_goes_by_pieces(pieces: [Piece]) {
   decreases pieces.size
   claim is_utf8(bytes_among(symbols_in(pieces)))
-  claim holds_something(symbols_in(pieces)) == pieces.any(piece => is_something(piece))
+  claim holds_something(symbols_in(pieces)) == pieces.any(piece => is_single_or_visible(piece))
 
   if pieces.last() is some(last) {
     earlier = pieces[..pieces.size - 1]
@@ -55,7 +55,7 @@ proof fn holding_goes_by_pieces(pieces: [Piece]) {
 
 proof fn piece_holds(piece: Piece) {
   claim is_utf8(bytes_among(symbols_in([piece])))
-  claim holds_something(symbols_in([piece])) == is_something(piece)
+  claim holds_something(symbols_in([piece])) == is_single_or_visible(piece)
 
   if piece is :words(words) { words_are_their_bytes(words.bytes) }
 }
@@ -68,10 +68,10 @@ proof fn holding_joins(first: [Symbol], second: [Symbol]) {
   utf8_join(bytes_among(first), bytes_among(second))
 }
 
-// How many pieces that are something come before a mark, where it's first used.
+// How many pieces that are single or visible come before a mark, where it's first used.
 spec fn seen_before(mark: Mark, pieces: [Piece]) -> Int? {
   at = try pieces.find(:mark(mark))
-  pieces[..at].count(piece => is_something(piece))
+  pieces[..at].count(piece => is_single_or_visible(piece))
 }
 
 proof fn mark_is_found(mark: Mark, pieces: [Piece]) {
@@ -102,9 +102,9 @@ proof fn holding_goes_by_counts(number: Int, pieces: [Piece]) {
       between = pieces[start + 1..end]
       prove inside(number, symbols) == symbols_in(between)
       holding_goes_by_pieces(between)
-      prove pieces[..end].count(piece => is_something(piece))
-        == pieces[..start].count(piece => is_something(piece))
-          + between.count(piece => is_something(piece))
+      prove pieces[..end].count(piece => is_single_or_visible(piece))
+        == pieces[..start].count(piece => is_single_or_visible(piece))
+          + between.count(piece => is_single_or_visible(piece))
     }
   }
 }
