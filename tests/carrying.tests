@@ -1,11 +1,6 @@
 import passages { Carryover, Pending, PendingReason, Rewrite }
 import ./markup { extracted, parse }
-
-// Rewrites of the first segments, with these texts.
-fn translated(markup: Str, texts: [Str]) -> List<Rewrite> {
-  segments = extracted(markup).segments
-  List.filled_by(texts.size, id => segments[id].rewritten(texts[id]))
-}
+import ./translating { translated }
 
 fn carry(earlier: Str, returned: [Rewrite], edited: Str) -> Carryover {
   extracted(earlier).carry_over(returned, extracted(edited))

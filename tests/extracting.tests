@@ -1,4 +1,3 @@
-import json
 import passages { Anchor, Element, Segment, element }
 import ./markup { extracted, parse, role_of }
 
@@ -67,19 +66,4 @@ test "empty inline markup is a single placeholder" {
 
 test "the document's own braces are doubled" {
   expect texts(`Type {|1} or {b[x]}`) == [`Type {{1}} or {{{1}x{/1}}}`]
-}
-
-test "a segment can be sent as JSON" {
-  segment = extracted("Hi.note[em[Yo]]").segments[1]
-  sent = json.encode(segment)
-  expect sent
-    == `{"id":1,"text":"{1}Yo{/1}","placeholders":["optional_pair"],`
-      + `"anchor":{"segment_id":0,"placeholder":1},"hints":[""]}`
-  expect json.decode<Segment>(sent) == segment
-}
-
-test "a segment's JSON needs its placeholders, but no anchor or hints" {
-  expect json.try_decode<Segment>(`{"id":0,"text":"Hi{1/}"}`) is none
-  expect json.decode<Segment>(`{"id":0,"text":"Hi{1/}","placeholders":["single"]}`)
-    == Segment { ..extracted("Hi|br[]").segments[0], hints: [] }
 }

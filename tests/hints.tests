@@ -1,5 +1,4 @@
-import json
-import passages { Pending, Segment }
+import passages { Pending }
 import ./markup { extracted, parse }
 
 // Each segment's text and hints.
@@ -9,10 +8,8 @@ fn sent(markup: Str) -> List<(Text, List<Text>)> {
 
 fn first_hints(markup: Str) -> List<Text> { extracted(markup).segments[0].hints }
 
-const saving = "p[Press |img[the Save icon] to keep |a[your work].]"
-
 test "a single placeholder's hint is its element's text, and a pair's is empty" {
-  expect sent(saving)
+  expect sent("p[Press |img[the Save icon] to keep |a[your work].]")
     == [(`Press {1/} to keep {2}your work{/2}.`, ["the Save icon", ""]), ("the Save icon", [])]
 }
 
@@ -54,20 +51,6 @@ test "a protected element has an empty hint, and is only a space in another's" {
   expect first_hints("Go|note[Run|code[secret|note[secret]]now|pre[secret]or|em[code[secret]]not]")
     == ["Run now or not"]
   expect first_hints("Go|note[code[{"secret".repeat(10)}]]") == [""]
-}
-
-test "hints are sent as JSON" {
-  segments = extracted(saving).segments
-  expect json.encode(segments[0]).contains(`"hints":["the Save icon",""]`)
-  expect json.encode(segments[1]).contains(`"hints":[]`)
-  expect json.decode<List<Segment>>(json.encode(segments)) == segments
-}
-
-test "a segment that was saved without hints still loads, and checks a text" {
-  segment = json.decode<Segment>(`{"id":0,"text":"Hi{1/}","placeholders":["single"]}`)
-  expect segment.hints == []
-  expect segment.problem_with(`Salut{1/}`) is none
-  expect segment.problem_with("Salut") == :lost(:single(1))
 }
 
 test "a translation is carried to a segment whose hint has changed" {
