@@ -1,31 +1,8 @@
 // Runs documents that are long, wide and deep through the built package.
 
-import passages { Element, Node, Role, element }
-
-// Here an element's tag is just its role.
-fn role_of(role: Role) -> Role { role }
-
-fn document_of(take children: List<Node<Role>>) -> Element<Role> {
-  Element { tag: :block, children }
-}
-
-fn text_in(role: Role, text: Str) -> Node<Role> { element(role, [:text(text)]) }
-
-// Each segment is returned as it was, and then with a change.
-fn check_round_trip(document: Element<Role>, segment_count: Int) {
-  extraction = passages.extract(document, role_of)
-  segments = extraction.segments
-  if segments.size != segment_count { panic("there are {segments.size} segments") }
-
-  same = extraction.rebuild(segments.map(segment => segment.rewritten(segment.text)))
-  if same.document != document { panic("the unchanged document differs") }
-
-  texts = segments.map(segment => "{segment.text}!")
-  changed = extraction.rebuild(segments.map(segment => segment.rewritten(texts[segment.id])))
-  if passages.extract(changed.document, role_of).segments.map(segment => segment.text) != texts {
-    panic("a rewrite wasn't applied")
-  }
-}
+import passages { Role, element }
+import ./support/documents { document_of, role_of, text_in }
+import ./support/round_trips { check_deep, check_round_trip }
 
 fn check_long(paragraph_count: Size) {
   paragraph = element<Role>(:block, [
@@ -35,17 +12,6 @@ fn check_long(paragraph_count: Size) {
     text_in(:protected_inline, "man ls"),
   ])
   check_round_trip(document_of(List.filled(paragraph_count, paragraph)), 2 * paragraph_count)
-}
-
-fn check_deep(role: Role, depth: Size, segment_count: Int) {
-  var nodes = List<Node<Role>>()
-  for _ in 0..depth {
-    nodes.push(:text("word"))
-    outer = element(role, replace(edit nodes, []))
-    nodes.push(outer)
-  }
-
-  check_round_trip(document_of(nodes), segment_count)
 }
 
 // A hostile rewrite can nest all the pairs of a flat passage inside each other.
