@@ -3,12 +3,7 @@
 # which the program's own tags never set off. Run this from the package's folder.
 set -eu
 
-package=$PWD
-folder=$(mktemp -d)
-trap 'rm -rf "$folder"' EXIT
-cd "$folder"
-stet new . tool empty
-stet add "$package" scope/passages
+. test/support/new_program.sh
 
 cat > src/main.stet <<'END'
 import scope/passages { Element, Role, element }

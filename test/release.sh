@@ -3,12 +3,7 @@
 # for the program's own `role_of`, so this can fail even if they're all proved here.
 set -eu
 
-package=$PWD
-folder=$(mktemp -d)
-trap 'rm -rf "$folder"' EXIT
-cd "$folder"
-stet new . tool empty
-stet add "$package" scope/passages
+. test/support/new_program.sh
 
 # This is README.md's first example, but it looks each tag's role up in a table.
 awk '
