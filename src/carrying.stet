@@ -5,10 +5,8 @@ part proofs/carrying
 import ./candidates { Best, Versions }
 import ./entitlement
 import ./likeness
-import ./reading
-import ./rewrites
 import ./segments { Rewrite, Segment }
-import ./spacing
+import ./translations { Translation, are_translations, translations_of }
 
 // The first three lists are in the edited version's order, and have its ids.
 pub data Carryover {
@@ -47,11 +45,7 @@ pub fn carry_over(earlier: [Segment], returned: [Rewrite], edited: [Segment]) ->
 
   translations = translations_of(earlier, returned)
   versions = Versions(earlier, edited)
-  wordings = wordings_of(translations)
-  best = versions.best(wordings)
-
-  // These are compared just once, since a long passage may be carried to many short ones.
-  are_unchanged = List.filled_by(earlier.size, i => translations[i] == earlier[i].text)
+  best = versions.best(translations.map(translation => translation.wording))
 
   var carried = List<Rewrite>(), to_translate = List<Pending>(), to_proofread = List<Int>()
   var scores = List<Int?>()
@@ -77,18 +71,8 @@ pub fn carry_over(earlier: [Segment], returned: [Rewrite], edited: [Segment]) ->
     invariant to_proofread
       == carried.map(rewrite => rewrite.id).filter(j => entitlement.is_doubtful(earlier, edited, j))
 
-    proof verdict_is_right(
-      earlier,
-      returned,
-      edited,
-      id,
-      versions,
-      translations,
-      are_unchanged,
-      wordings,
-      best[id],
-    )
-    match verdict(segment, best[id], translations, are_unchanged) {
+    proof verdict_is_right(earlier, returned, edited, id, versions, translations, best[id])
+    match verdict(segment, best[id], translations) {
       :carried(Carried { text, score }) => {
         carried.push(segment.rewritten(text))
         if score < 2 { to_proofread.push(id) }
@@ -120,52 +104,13 @@ pub fn carry_over(earlier: [Segment], returned: [Rewrite], edited: [Segment]) ->
   Carryover { carried, to_translate, to_proofread, left_over }
 }
 
-// The text that rebuilding would accept for each segment, if there is one.
-fn translations_of(earlier: [Segment], returned: [Rewrite]) -> List<Text?> {
-  claim result.size == earlier.size
-  claim every id, found in result { found == entitlement.translation(earlier, returned, id) }
-
-  outcomes = rewrites.outcomes(earlier, returned)
-
-  var translations = List<Text?>.filled(earlier.size, none)
-  for at, rewrite in returned {
-    invariant every id, segment in earlier {
-      translations[id]
-        == if outcomes[id] is :kept(_) {
-          none
-        } else {
-          rewrites.texts_for(id, segment, returned[..at]).last()
-        }
-    }
-
-    if rewrite.is_for(earlier) and outcomes[rewrite.id] is not :kept(_) {
-      translations[rewrite.id] = rewrite.text
-    }
-  }
-
-  translations
-}
-
-// Two segments get the same number if their translations read the same, or if neither has one.
-fn wordings_of(translations: [Text?]) -> List<Int> {
-  claim are_wordings(result, translations)
-
-  reading.numbered(translations.map(found => found.map(text => reading.collapsed(text))))
-}
-
-fn verdict(
-  segment: Segment,
-  found: Best?,
-  translations: [Text?],
-  are_unchanged: [Bool],
-) -> Verdict {
+fn verdict(segment: Segment, found: Best?, translations: [Translation]) -> Verdict {
   best = found else return :pending(:new)
   if not best.is_agreed { return :pending(:ambiguous) }
-  translation = translations[best.earliest] else return :pending(:untranslated)
-
-  // A passage that was left as it was keeps the edited version's own line breaks.
-  :carried(Carried {
-    text: if are_unchanged[best.earliest] { segment.text } else { translation },
-    score: best.score,
-  })
+  match translations[best.earliest].accepted {
+    :nothing => :pending(:untranslated)
+    // A passage that was left as it was keeps the edited version's own line breaks.
+    :own_text => :carried(Carried { text: segment.text, score: best.score })
+    :new_text(text) => :carried(Carried { text, score: best.score })
+  }
 }
