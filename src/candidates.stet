@@ -107,13 +107,13 @@ pub fn Versions.best(self, wordings: [Int]) -> List<Best?> {
   List.filled_by(@edited.size, id => @best_for(id, groups, wordings))
 }
 
-// Says of each earlier segment whether it counts for any of the edited ones that are given a score.
-// Each score is the best one of that edited segment.
-pub fn Versions.counted(self, scores: [Int?]) -> List<Bool> {
+// Says of each earlier segment whether it served, by counting for an edited one that was carried.
+// `scores` has the best score of each edited segment that was carried, and none for the others.
+pub fn Versions.which_served(self, scores: [Int?]) -> List<Bool> {
   proved require scores.size == @edited.size
   claim result.size == @earlier.size
-  claim every i, is_counted in result {
-    is_counted == any j, found in scores {
+  claim every i, has_served in result {
+    has_served == any j, found in scores {
       found is some(score) and 0 <= score and @is_candidate(i, j) and @score(i, j) >= score
     }
   }

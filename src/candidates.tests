@@ -33,8 +33,8 @@ test "candidates agree only if every one that counts has the same wording" {
   expect best == Best { score: 1, earliest: 1, is_agreed: odd is not 1 | 4 | 7 }
 }
 
-test "only the best candidates of the segments with a score are counted" {
+test "only the best candidates of the segments with a score have served" {
   compared = versions("axxbx", "axb")
-  expect compared.counted([none, 1, none]) == [false, true, true, false, false]
-  expect compared.counted([2, none, none]) == [true, false, false, false, false]
+  expect compared.which_served([none, 1, none]) == [false, true, true, false, false]
+  expect compared.which_served([2, none, none]) == [true, false, false, false, false]
 }

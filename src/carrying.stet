@@ -6,7 +6,7 @@ import ./candidates { Best, Versions }
 import ./entitlement
 import ./likeness
 import ./segments { Rewrite, Segment }
-import ./translations { Translation, are_translations, translations_of }
+import ./translations { Translation, translations_of }
 
 // The first three lists are in the edited version's order, and have its ids.
 pub data Carryover {
@@ -35,73 +35,44 @@ pub PendingReason is Shown {
   }
 }
 
+// What an edited segment gets. The score is that of the candidates that count for it.
 type Verdict = carried(Carried) | pending(PendingReason)
 
-type Carried { text: Text, score: Int }
+type Carried { text: Str, score: Int }
 
 pub fn carry_over(earlier: [Segment], returned: [Rewrite], edited: [Segment]) -> Carryover {
   proved require segments.is_numbered(edited)
   claim entitlement.is_right(result, earlier, returned, edited)
 
-  translations = translations_of(earlier, returned)
   versions = Versions(earlier, edited)
-  best = versions.best(translations.map(translation => translation.wording))
-
-  var carried = List<Rewrite>(), to_translate = List<Pending>(), to_proofread = List<Int>()
-  var scores = List<Int?>()
-  for id, segment in edited {
-    invariant scores.size == id
-    invariant entitlement.are_rising(carried.map(rewrite => rewrite.id), id)
-    invariant entitlement.are_rising(to_translate.map(pending => pending.id), id)
-    invariant every j in 0..id {
-      carried.any(rewrite => rewrite.id == j) == (scores[j] is not none)
-        and to_translate.any(pending => pending.id == j) == (scores[j] is none)
-    }
-
-    invariant every j in 0..id { scores[j] is none or scores[j] == best[j]?.score }
-    invariant every rewrite in carried {
-      entitlement.is_rightly_carried(rewrite, earlier, returned, edited)
-    }
-
-    // Each segment that got no rewrite has a true reason.
-    invariant every pending in to_translate {
-      entitlement.is_true_reason(pending.reason, earlier, returned, edited, pending.id)
-    }
-
-    invariant to_proofread
-      == carried.map(rewrite => rewrite.id).filter(j => entitlement.is_doubtful(earlier, edited, j))
-
-    proof verdict_is_right(earlier, returned, edited, id, versions, translations, best[id])
-    match verdict(segment, best[id], translations) {
-      :carried(Carried { text, score }) => {
-        carried.push(segment.rewritten(text))
-        if score < 2 { to_proofread.push(id) }
-        scores.push(score)
-      }
-      :pending(reason) => {
-        to_translate.push(Pending { id, reason })
-        scores.push(none)
-      }
-    }
-  }
+  verdicts = verdicts_on(earlier, returned, edited, versions)
+  lists = listed(verdicts, edited)
+  proof lists_are_right(lists, verdicts, earlier, returned, edited)
 
   // A segment that counted for a carried one has a translation, so each of its rewrites is that.
-  counted = versions.counted(scores)
+  served = versions.which_served(verdicts.map(score_of))
   prove every i in 0..earlier.size {
-    counted[i] == carried.any(rewrite => likeness.counts(earlier, i, edited, rewrite.id))
+    served[i] == lists.carried.any(rewrite => likeness.counts(earlier, i, edited, rewrite.id))
   }
 
-  prove every i in 0..earlier.size {
-    if counted[i] { entitlement.translation(earlier, returned, i) is not none }
-  }
+  proof serving_goes_by_segments(served, lists.carried, earlier, returned, edited)
+  left_over = returned.filter(rewrite => not (rewrite.is_for(earlier) and served[rewrite.id]))
+  Carryover { ..lists, left_over }
+}
 
-  prove every given in returned {
-    (given.is_for(earlier) and counted[given.id])
-      == entitlement.has_served(given, earlier, returned, edited, carried)
-  }
+fn verdicts_on(
+  earlier: [Segment],
+  returned: [Rewrite],
+  edited: [Segment],
+  versions: Versions,
+) -> List<Verdict> {
+  proved require versions.stands_for(earlier, edited)
+  claim result.size == edited.size
+  claim every j, found in result { is_right_verdict(found, earlier, returned, edited, j) }
 
-  left_over = returned.filter(rewrite => not (rewrite.is_for(earlier) and counted[rewrite.id]))
-  Carryover { carried, to_translate, to_proofread, left_over }
+  translations = translations_of(earlier, returned)
+  best = versions.best(translations.map(translation => translation.wording))
+  List.filled_by(edited.size, id => verdict(edited[id], best[id], translations))
 }
 
 fn verdict(segment: Segment, found: Best?, translations: [Translation]) -> Verdict {
@@ -113,4 +84,32 @@ fn verdict(segment: Segment, found: Best?, translations: [Translation]) -> Verdi
     :own_text => :carried(Carried { text: segment.text, score: best.score })
     :new_text(text) => :carried(Carried { text, score: best.score })
   }
+}
+
+fn score_of(found: Verdict) -> Int? {
+  match found {
+    :carried(carried) => carried.score
+    :pending(_) => none
+  }
+}
+
+// Fills in the three lists that go by the edited segments, and leaves nothing over.
+fn listed(verdicts: [Verdict], edited: [Segment]) -> Carryover {
+  proved require verdicts.size == edited.size, segments.is_numbered(edited)
+  claim lists_verdicts(result, verdicts, edited, edited.size)
+
+  var lists = Carryover { carried: [], to_translate: [], to_proofread: [], left_over: [] }
+  for id, found in verdicts {
+    invariant lists_verdicts(lists, verdicts, edited, id)
+
+    match found {
+      :carried(Carried { text, score }) => {
+        lists.carried.push(edited[id].rewritten(text))
+        if score < 2 { lists.to_proofread.push(id) }
+      }
+      :pending(reason) => lists.to_translate.push(Pending { id, reason })
+    }
+  }
+
+  lists
 }
