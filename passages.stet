@@ -12,9 +12,9 @@ import ./src/numbering
 import ./src/outline { Part }
 import ./src/placing
 import ./src/problems
+import ./src/proofs/rewrapping
 import ./src/protection
 import ./src/rebuilding
-import ./src/rewrapping
 import ./src/rewrites
 import ./src/segments
 import ./src/tree
@@ -37,8 +37,8 @@ pub type PendingReason = carrying.PendingReason
 // A document's segments, along with a copy of the document to rebuild from.
 pub type Extraction<Tag: Owned> { root: Part<Tag>, pub readonly segments: List<Segment> }
   claim @root is :container(_) | :sealed(_)
-  claim segments.is_numbered(@segments)
-  claim segments.contents(@segments) == numbering.contents_in(views.of_part(@root))
+  claim numbering.is_numbered(@segments)
+  claim numbering.contents(@segments) == numbering.contents_in(views.of_part(@root))
 
 pub data Rebuilt<Tag: Owned> {
   document: Element<Tag>,
@@ -67,14 +67,14 @@ pub fn extract<Tag: Owned + Copy>(
   claim terminates
   claim identical(outline.original(result.root), :element(document))
   claim protection.seals(result.root, :element(document), role_of)
-  claim segments.contents(result.segments)
+  claim numbering.contents(result.segments)
     == numbering.contents_in(views.of_document(document, role_of))
 
   claim every segment in result.segments {
     segment.hints.size == segment.placeholders.size
       and every hint in segment.hints { hint.char_count() <= 41 }
   } by {
-    segments.hints_fit(result.segments, views.of_part(result.root))
+    numbering.segment_hints_fit(result.segments, views.of_part(result.root))
   }
 
   root = outline.outline(document, role_of)

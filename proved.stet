@@ -1,10 +1,13 @@
 // Laws about extracting, carrying over and rebuilding. This file has no `pub module` line, so the
 // package's users can't import it.
 
+part src/proofs/proved
+
 import ./passages { Carryover, Element, Node, Rebuilt, Rewrite, Role }
 import ./src/entitlement
 import ./src/holding
 import ./src/likeness
+import ./src/numbering
 import ./src/outline { Part }
 import ./src/placing
 import ./src/protection { copies }
@@ -200,22 +203,8 @@ spec fn look_alike(first: Node<Tag>, second: Node<Tag>) -> Bool {
 // Whatever is protected, the same segments are sent out. This leaves out their anchors.
 pub proof fn protected_content_is_hidden(a: Element<Tag>, b: Element<Tag>) {
   require look_alike(:element(a), :element(b))
-  claim segments.contents(passages.extract(a, role_of).segments)
-    == segments.contents(passages.extract(b, role_of).segments)
+  claim numbering.contents(passages.extract(a, role_of).segments)
+    == numbering.contents(passages.extract(b, role_of).segments)
 
   if not is_protected(a.tag) { children_have_same_views(a, b) }
-}
-
-proof fn children_have_same_views(a: Element<Tag>, b: Element<Tag>) {
-  require look_alike(:element(a), :element(b)), not is_protected(a.tag)
-  claim a.children.map(child => views.of_node(child, role_of))
-    == b.children.map(child => views.of_node(child, role_of))
-
-  prove every i in 0..a.children.size {
-    views.of_node(a.children[i], role_of) == views.of_node(b.children[i], role_of)
-  } by {
-    if a.children[i] is :element(x) and b.children[i] is :element(y) and not is_protected(x.tag) {
-      children_have_same_views(x, y)
-    }
-  }
 }

@@ -5,6 +5,7 @@ part proofs/carrying
 import ./candidates { Best, Versions }
 import ./entitlement
 import ./likeness
+import ./numbering
 import ./segments { Rewrite, Segment }
 import ./translations { Translation, translations_of }
 
@@ -41,7 +42,7 @@ type Verdict = carried(Carried) | pending(PendingReason)
 type Carried { text: Str, score: Int }
 
 pub fn carry_over(earlier: [Segment], returned: [Rewrite], edited: [Segment]) -> Carryover {
-  proved require segments.is_numbered(edited)
+  proved require numbering.is_numbered(edited)
   claim entitlement.is_right(result, earlier, returned, edited)
 
   versions = Versions(earlier, edited)
@@ -95,7 +96,7 @@ fn score_of(found: Verdict) -> Int? {
 
 // Fills in the three lists that go by the edited segments, and leaves nothing over.
 fn listed(verdicts: [Verdict], edited: [Segment]) -> Carryover {
-  proved require verdicts.size == edited.size, segments.is_numbered(edited)
+  proved require verdicts.size == edited.size, numbering.is_numbered(edited)
   claim lists_verdicts(result, verdicts, edited, edited.size)
 
   var lists = Carryover { carried: [], to_translate: [], to_proofread: [], left_over: [] }

@@ -1,6 +1,8 @@
 // What each edited segment is entitled to, and which rewrites are left over. This is only for
 // claims. As in likeness.stet, `i` is an earlier segment's id, and `j` is an edited one's.
 
+part proofs/entitlement
+
 import ./carrying { Carryover, PendingReason }
 import ./likeness { counts, is_candidate, score }
 import ./rewrites
@@ -130,19 +132,4 @@ pub spec fn is_right(
       == lists.carried.map(rewrite => rewrite.id).filter(j => is_doubtful(earlier, edited, j))
     and lists.left_over
       == returned.filter(given => not has_served(given, earlier, returned, edited, lists.carried))
-}
-
-// Carried rewrites never conflict.
-pub proof fn has_one_text(id: Int, segment: Segment, carried: [Rewrite], end: Int) {
-  spec texts = rewrites.texts_for(id, segment, carried)
-
-  require are_rising(carried.map(rewrite => rewrite.id), end)
-
-  claim every rewrite in carried {
-    if rewrite.id == id and rewrite.source == segment.text {
-      texts.has(rewrite.text) and every text in texts { text == rewrite.text }
-    }
-  }
-
-  claim texts.is_empty() or carried.any(rewrite => rewrite.id == id)
 }

@@ -106,75 +106,3 @@ pub spec fn filled<Tag: Owned + Copy>(pieces: [Piece], markup: [List<Token<Tag>>
 pub spec fn contents_of_runs<Tag: Owned>(runs: [Run<Tag>]) -> [Content] {
   runs.map(run => of_run(run)).flat_map(stretch => contents_of(stretch))
 }
-
-// The same tokens, whichever way their text was split among nodes.
-pub spec fn bytewise<Tag: Owned + Copy>(all: [Token<Tag>]) -> [Token<Tag>] {
-  all.flat_map(token => {
-    if token is :text(bytes) { bytes.map(byte => Token<Tag>.text([byte])) } else { [token] }
-  })
-}
-
-// Each number is put back as the markup that it was sent out for: filling in a segment's own text
-// gives its passage again.
-pub proof fn numbers_agree<Tag: Owned + Copy>(
-  passage: [Part<Tag>],
-  pieces: [Piece],
-  outcomes: [Outcome],
-  id: Int,
-) {
-  spec sent = numbering.content(of_parts(passage))
-
-  require sent.placeholders.size <= Size.max_items()
-  require grammar.symbols_in(pieces) == grammar.meaning(sent.text)
-
-  claim identical(
-    bytewise(filled(pieces, markup_of(passage, outcomes, id))),
-    bytewise(expected_parts(passage, outcomes, id)),
-  )
-
-  markup = markup_of(passage, outcomes, id)
-  numbering.reads_as_its_passage(of_parts(passage))
-  filling_goes_by_symbols(pieces, markup)
-  markup_is_counted(passage, outcomes, id)
-  parts_are_put_back(passage, outcomes, id, markup, 0)
-}
-
-pub spec fn change_alike(a: [Outcome], b: [Outcome]) -> Bool {
-  a.size == b.size and every id in 0..a.size {
-    if a[id] is :changed(_) or b[id] is :changed(_) { a[id] == b[id] }
-  }
-}
-
-// Why a passage stays as it was makes no difference to the tree.
-pub proof fn only_changes_matter<Tag: Owned + Copy>(
-  part: Part<Tag>,
-  a: [Outcome],
-  b: [Outcome],
-  id: Int,
-) {
-  require change_alike(a, b)
-  claim identical(expected(part, a, id), expected(part, b, id))
-
-  match part {
-    :text(_) | :sealed(_) => {}
-    :span(span) => parts_change_alike(span.parts, a, b, id)
-    :container(container) => runs_change_alike(container.runs, a, b, id)
-  }
-}
-
-// No two trees have the same tokens, whatever comes after them.
-pub proof fn tokens_fix_the_tree<Tag: Owned + Copy>(
-  a: Node<Tag>,
-  b: Node<Tag>,
-  after_a: [Token<Tag>],
-  after_b: [Token<Tag>],
-) {
-  require identical(tokens(a) + after_a, tokens(b) + after_b)
-  claim identical(a, b) and identical(after_a, after_b)
-
-  prove identical((tokens(a) + after_a)[0], tokens(a)[0])
-
-  if a is :element(first) and b is :element(second) {
-    tokens_fix_the_children(first.children, second.children, after_a, after_b)
-  }
-}

@@ -10,12 +10,13 @@ import ./hinting { hints_of, text_inside, text_of }
 import ./holding
 import ./notation { Piece, Placeholder }
 import ./numbering {
-  Content, contents_in, contents_of, contents_within, placeholders_of, symbols_of,
+  code_points, contents, contents_in, contents_of, contents_within, is_numbered, placeholders_of,
+  symbols_of,
 }
 import ./outline { Part, Run }
 import ./problems { Problem }
 import ./rewrites
-import ./views { View, of_part, of_parts, of_run }
+import ./views { of_part, of_parts, of_run }
 
 // A passage, as it's shown to a translator or an editor.
 pub data Segment {
@@ -65,31 +66,6 @@ pub fn Segment.problem_with(self, text: Str) -> Problem? {
 
 pub fn Rewrite.is_for(self, segments: [Segment]) -> Bool {
   segments.get(@id) is some(segment) and segment.text == @source
-}
-
-pub spec fn is_numbered(segments: [Segment]) -> Bool {
-  every id, segment in segments { segment.id == id }
-}
-
-pub spec fn contents(segments: [Segment]) -> [Content] {
-  segments.map(segment => Content {
-    text: segment.text.bytes,
-    placeholders: segment.placeholders,
-    hints: code_points(segment.hints),
-  })
-}
-
-pub spec fn code_points(hints: [Text]) -> [List<Int>] { hints.map(hint => utf8_chars(hint)) }
-
-pub proof fn hints_fit(segments: [Segment], view: View) {
-  require contents(segments) == contents_in(view)
-  claim every id, segment in segments {
-    segment.hints.size == segment.placeholders.size
-      and every hint in segment.hints { hint.char_count() <= 41 }
-  } by {
-    numbering.all_hints_fit(view)
-    prove numbering.hints_fit(contents(segments)[id])
-  }
 }
 
 // Lists the segments in document order, so a sentence comes before its footnotes. Placeholders are

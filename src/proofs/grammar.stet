@@ -2,6 +2,33 @@
 
 part of grammar
 
+pub spec fn number_of(mark: Mark) -> Int {
+  match mark {
+    :open(number) | :close(number) | :single(number) => number
+  }
+}
+
+pub spec fn is_writable(symbol: Symbol) -> Bool {
+  match symbol {
+    :byte(_) => true
+    :mark(mark) => number_of(mark) >= 0
+    :stray(_) => false
+  }
+}
+
+// Whatever the words are, and whichever marks are beside them, they read back as the same words.
+pub proof fn words_stay_words(symbols: [Symbol]) {
+  require every symbol in symbols { is_writable(symbol) }
+  decreases symbols.size
+  claim meaning(spelled(symbols)) == symbols
+
+  if symbols.size > 0 {
+    words_stay_words(symbols[1..])
+    prove spelled(symbols) == spelling(symbols[0]) + spelled(symbols[1..])
+    symbol_reads_back(symbols[0], spelled(symbols[1..]))
+  }
+}
+
 proof fn symbol_reads_back(symbol: Symbol, rest: [u8]) {
   require is_writable(symbol)
   claim meaning(spelling(symbol) + rest) == [symbol] + meaning(rest)

@@ -1,19 +1,20 @@
-// A rewrite that suits one segment suits any that reads the same. This is only for claims.
+// Lemmas on why a rewrite that breaks no rule for one segment breaks none for any that reads the
+// same.
 //
 // The texts of two such segments are equal once all their spacing is taken out. That leaves the
 // marks and the braces as they were, and a pair holds something afterward exactly if it did before.
 
-import ./acceptance
-import ./braces { braces_among, is_brace }
-import ./carrying { Carryover }
-import ./entitlement
-import ./grammar { Symbol, bytes_among, is_writable, marks_among, meaning, spelled, spelling }
-import ./holding { holds_something, inside, shows_nothing }
-import ./likeness
-import ./numbering
-import ./segments { Rewrite, Segment }
-import ./spacing { is_spacing, squeezed }
-import ./views { View }
+import ../acceptance
+import ../braces { braces_among, is_brace }
+import ../carrying { Carryover }
+import ../entitlement
+import ../grammar { Symbol, bytes_among, is_writable, marks_among, meaning, spelled, spelling }
+import ../holding { holds_something, inside, shows_nothing }
+import ../likeness
+import ../numbering
+import ../segments { Rewrite, Segment }
+import ../spacing { is_spacing, squeezed }
+import ../views { View }
 
 // It's what the package would write for its meaning, as the text of any extracted segment is.
 pub spec fn is_written(text: [u8]) -> Bool {
@@ -27,8 +28,8 @@ pub proof fn all_suit(
   edited: [Segment],
 ) {
   require entitlement.is_right(lists, earlier, returned, edited)
-  require every content in segments.contents(earlier) { is_written(content.text) }
-  require every content in segments.contents(edited) { is_written(content.text) }
+  require every content in numbering.contents(earlier) { is_written(content.text) }
+  require every content in numbering.contents(edited) { is_written(content.text) }
   claim every rewrite in lists.carried {
     edited.get(rewrite.id) is some(segment)
       and rewrite.source == segment.text
