@@ -6,6 +6,7 @@ pub module
 import ./src/acceptance
 import ./src/carrying
 import ./src/entitlement
+import ./src/hinting
 import ./src/holding
 import ./src/notation
 import ./src/numbering
@@ -72,7 +73,7 @@ pub fn extract<Tag: Owned + Copy>(
 
   claim every segment in result.segments {
     segment.hints.size == segment.placeholders.size
-      and every hint in segment.hints { hint.char_count() <= 41 }
+      and every hint in segment.hints { hint.char_count() <= hinting.max_hint_length }
   } by {
     numbering.segment_hints_fit(result.segments, views.of_part(result.root))
   }

@@ -4,6 +4,9 @@
 import ./spacing { squeezed }
 import ./views { View }
 
+// The most code points in a hint: the 40 that are kept, and the "…".
+pub const max_hint_length = 41
+
 // One for each placeholder of a passage, in the order of their numbers.
 pub spec fn hints_of(views: [View]) -> [List<Int>] {
   views.flat_map(view => match view {

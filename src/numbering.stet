@@ -4,7 +4,7 @@
 part proofs/numbering
 
 import ./grammar { Symbol }
-import ./hinting
+import ./hinting { max_hint_length }
 import ./notation { Placeholder }
 import ./segments { Segment }
 import ./views { Stretch, View }

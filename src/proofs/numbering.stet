@@ -26,7 +26,7 @@ pub proof fn segment_hints_fit(segments: [Segment], view: View) {
   require contents(segments) == contents_in(view)
   claim every id, segment in segments {
     segment.hints.size == segment.placeholders.size
-      and every hint in segment.hints { hint.char_count() <= 41 }
+      and every hint in segment.hints { hint.char_count() <= max_hint_length }
   } by {
     all_hints_fit(view)
     prove hints_fit(contents(segments)[id])
@@ -35,7 +35,7 @@ pub proof fn segment_hints_fit(segments: [Segment], view: View) {
 
 spec fn hints_fit(content: Content) -> Bool {
   content.hints.size == content.placeholders.size
-    and every hint in content.hints { hint.size <= 41 }
+    and every hint in content.hints { hint.size <= max_hint_length }
 }
 
 proof fn all_hints_fit(view: View) {
@@ -66,7 +66,7 @@ proof fn all_hints_fit_within(views: [View]) {
 
 proof fn passage_hints_fit(views: [View]) {
   claim hinting.hints_of(views).size == placeholders_of(views).size
-  claim every hint in hinting.hints_of(views) { hint.size <= 41 }
+  claim every hint in hinting.hints_of(views) { hint.size <= max_hint_length }
 
   if views.last() is some(last) {
     earlier = views[..views.size - 1]

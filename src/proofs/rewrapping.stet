@@ -5,7 +5,7 @@
 // marks and the braces as they were, and a pair holds something afterward exactly if it did before.
 
 import ../acceptance
-import ../braces { braces_among, is_brace }
+import ../braces { braces_among, braces_in }
 import ../carrying { Carryover }
 import ../entitlement
 import ../grammar { Symbol, bytes_among, is_writable, marks_among, meaning, spelled, spelling }
@@ -156,7 +156,7 @@ proof fn pair_holds_as_much(number: Int, symbols: [Symbol]) {
   inside_is_unspaced(number, symbols)
   inside_is_utf8(number, symbols)
   words_are_utf8([], within)
-  spacing_shows_nothing(bytes_among(within))
+  spacing_is_invisible_and_no_brace(bytes_among(within))
   unspacing_keeps_the_rest(within)
 }
 
@@ -165,7 +165,7 @@ proof fn has_as_many_braces(symbols: [Symbol]) {
   claim braces_among(symbols) == braces_among(unspaced_symbols(symbols))
 
   words_are_utf8([], symbols)
-  spacing_shows_nothing(bytes_among(symbols))
+  spacing_is_invisible_and_no_brace(bytes_among(symbols))
   unspacing_keeps_the_rest(symbols)
 }
 
@@ -249,13 +249,11 @@ proof fn words_are_utf8(done: [u8], symbols: [Symbol]) {
   }
 }
 
-spec fn brace_count(text: [u8]) -> Int { utf8_chars(text).count(char => is_brace(char)) }
-
-proof fn spacing_shows_nothing(text: [u8]) {
+proof fn spacing_is_invisible_and_no_brace(text: [u8]) {
   require is_utf8(text)
   decreases text.size
   claim shows_nothing(unspaced(text)) == shows_nothing(text)
-  claim brace_count(unspaced(text)) == brace_count(text)
+  claim braces_in(unspaced(text)) == braces_in(text)
 
   at = text.find_where(byte => is_spacing(byte)) else {
     prove unspaced(text) == text
@@ -265,7 +263,7 @@ proof fn spacing_shows_nothing(text: [u8]) {
   before = text[..at]
   after = text[at + 1..]
   prove text == before + [text[at]] + after
-  spacing_shows_nothing(after)
+  spacing_is_invisible_and_no_brace(after)
   prove unspaced(before) == before
   prove unspaced(text) == before + unspaced(after)
   prove utf8_chars([text[at]] + after) == [Int(text[at])] + utf8_chars(after)
