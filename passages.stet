@@ -6,6 +6,7 @@ pub module
 import ./src/acceptance
 import ./src/carrying
 import ./src/entitlement
+import ./src/extracting
 import ./src/hinting
 import ./src/holding
 import ./src/notation
@@ -79,7 +80,7 @@ pub fn extract<Tag: Owned + Copy>(
   }
 
   root = outline.outline(document, role_of)
-  found = segments.segments_of(root)
+  found = extracting.segments_of(root)
   Extraction { root, segments: found }
 }
 

@@ -1,6 +1,6 @@
 // Turns an outline back into a tree, with new wording for the passages that have it.
 //
-// This visits passages and placeholders in document order, which is how segments.stet numbers them.
+// This visits passages and placeholders in document order, as extracting.stet numbers them.
 
 part proofs/rebuilding
 
