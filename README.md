@@ -1,33 +1,82 @@
 # passages
 
-A Stet package that extracts whole passages from a document tree, with numbered placeholders for
-inline markup, and rebuilds the tree from rewritten passages whose placeholders may have moved. When
-the document is edited, it carries their translations over to the new version.
+This Stet package lets a translator or an editor work on a document's sentences without touching its
+markup. You give it a document tree, and it gives you each passage as a *segment* of plain text, in
+which numbered placeholders stand for links, emphasis and footnotes. The new wording, a *rewrite*,
+may move those placeholders as its grammar needs. The package checks each rewrite, puts the markup
+back, and tells you which passages it had to leave as they were. When the document is edited later,
+it can carry the translations over to the new version.
 
-Add it with `stet add DIR scope/passages`, where DIR is this folder.
+## Try it
+
+Start in the folder that holds this one, which is called `passages` here. Make a program, and add
+the package to it:
+
+```sh
+stet new hello tool empty
+cd hello
+stet add ../passages scope/passages
+```
+
+Replace src/main.stet with this program, which translates one sentence:
 
 ```stet
-import scope/passages { Element, Role, element }
+import codec
+import scope/passages { Element, Node, Role, element }
 
+// This tells the package which tags run through a sentence, and which end one.
 fn role_of(tag: Text) -> Role { if tag == "b" { :inline } else { :block } }
+
+fn html(node: Node<Text>) -> Text {
+  match node {
+    :text(text) => codec.escape_markup(text, ascii_set("&<>"))
+    :element(Element { tag, children }) => "<{tag}>{children.map(html).join("")}</{tag}>"
+  }
+}
 
 fn main() {
   bold = element<Text>("b", [:text("red")])
-  document = Element<Text> { tag: "p", children: [:text("The "), bold, :text(" car")] }
+  document = Element<Text> { tag: "p", children: [:text("The "), bold, :text(" car is mine.")] }
+  Console.print(html(:element(document)))
 
+  // The segment's text is what you'd send to a translator.
   extraction = passages.extract(document, role_of)
   segment = extraction.segments[0]
-  Console.print(segment.text)  // The {1}red{/1} car
+  Console.print(segment.text)
 
-  rebuilt = extraction.rebuild([segment.rewritten(`La voiture {1}rouge{/1}`)])
-  if rebuilt.document.children[0] is :text(text) { Console.print(text) }  // La voiture
+  // In French the adjective follows the noun, and its placeholder goes with it.
+  rebuilt = extraction.rebuild([segment.rewritten(`La voiture {1}rouge{/1} est à moi.`)])
+  Console.print(html(:element(rebuilt.document)))
 
   // Say which segments were left in their original wording, and why. Here there are none.
   for kept in rebuilt.kept { Console.print("{kept}") }
 }
 ```
 
-demo/main.stet is a longer example, with a footnote, protected code and a faulty translation.
+Then run `stet run`. It prints the document, its segment and the rebuilt document:
+
+```text
+<p>The <b>red</b> car is mine.</p>
+The {1}red{/1} car is mine.
+<p>La voiture <b>rouge</b> est à moi.</p>
+```
+
+The other examples on this page run in the same way. For a longer one, with a footnote, protected
+code and a faulty translation, run `stet run demo/main.stet` in the package's own folder.
+
+## What you can rely on
+
+These things are proved, for every document and whatever rewrites come back:
+
+- If you return every segment unchanged, you get an equal tree.
+- Content that you mark as protected is never in a segment's text or hints, and is never altered.
+- A rewrite that loses a required placeholder, invents one or crosses two pairs is rejected and
+  reported, and the other segments' rewrites still apply.
+- A translation is only carried over to a passage that reads the same as the one it was made for.
+
+Other things are only tested, such as the JSON forms, the messages, the speed, and the anchor that
+says which sentence a footnote is in. The section "What's proved, and what's tested" has both lists
+in full, and says where the proofs stop.
 
 ## Trees and roles
 
@@ -60,10 +109,21 @@ an edit being noticed. If one shifts the ids, a rewrite can land on another pass
 same text, such as another cell that says "Yes", and that isn't reported. So after an
 edit, use `carry_over`, which is described below.
 
+A bad rewrite doesn't make `rebuild` fail. It returns:
+
+- `document`, with every acceptable rewrite applied.
+- `kept`, the segments left in their original wording, each with a reason: it was `rejected`, it was
+  `not_returned`, or its rewrites were `conflicting`.
+- `unmatched`, the rewrites whose id and source fit no segment. If there are any, suspect that the
+  document has been edited.
+
+### When a rewrite is rejected
+
 A rewrite may reorder its placeholders freely, and move them into or out of a pair. Every
 placeholder is *required*, except the pair of an `optional_inline` element. A rewrite is rejected if
 it loses a required placeholder, invents or repeats one, crosses two pairs, closes a pair before
-opening it, or has a stray brace.
+opening it, or has a stray brace. The package doesn't know which of your elements may hold which, so
+it accepts a rewrite that puts one link inside another, though HTML doesn't allow that.
 
 Marks that come back damaged, as in `Soyez {{1}}vite{{/1}}`, would be printed as words. So the
 braces among a text's words are counted: each `{{`, `}}`, `｛` (U+FF5B) and `｝` (U+FF5D) counts as
@@ -94,14 +154,6 @@ single placeholder, such as a footnote or a link's `title`.
 
 `segment.problem_with(text)` checks a text ahead of time. An extracted segment's own text always
 passes, and is always accepted, even if the passage is only a direction mark.
-
-A bad rewrite doesn't make `rebuild` fail. It returns:
-
-- `document`, with every acceptable rewrite applied.
-- `kept`, the segments left in their original wording, each with a reason: it was `rejected`, it was
-  `not_returned`, or its rewrites were `conflicting`.
-- `unmatched`, the rewrites whose id and source fit no segment. If there are any, suspect that the
-  document has been edited.
 
 ## Hints
 
@@ -144,7 +196,7 @@ inside its element, at any depth:
 - The start and the end of an element within it each count as a space, unless that's an `inline` or
   `optional_inline` element with children.
 - Protected text is left out. A protected element's own hint is empty, and inside another element it
-  only counts as a space.
+  only counts as a space. Nothing shows where it was, so a hint can read "Set to .".
 - Each run of spaces, tabs, carriage returns and line feeds becomes one space, and is dropped at
   either end.
 - If that's longer than 40 code points, the hint is the first 40 and "…".
@@ -228,11 +280,15 @@ first three are in the edited version's order:
 - `left_over` has the given rewrites, in the order given, except the translations of candidates that
   counted for a carried segment. It's the only list that their order affects.
 
-Carrying has two limits:
+Carrying has these limits:
 
 - The same words between the same neighbors may have changed their meaning, as when a heading
   further up is reworded. Their translation is carried, and isn't listed to proofread.
+- A change to protected content isn't listed to proofread either. If a protected "1" becomes "5",
+  the translation is carried with its noun still in the singular.
 - A change to line breaks alone isn't noticed, even in verse. The translation keeps its old ones.
+- Spacing that's added where there was none is a change, even just inside a link, where an HTML
+  formatter may put a line break. That passage is then `new`, and its translation is left over.
 
 ## What's proved, and what's tested
 
@@ -334,4 +390,5 @@ that's too deep for the stack panics, and a script has far less stack than a nat
 
 A script's limit depends on what runs it, so a browser's may be lower. Near either limit, whether
 `rebuild` panics can depend on which passages were changed. A rewrite's own nesting uses no stack
-here, but it can make the rebuilt tree deeper, by a level for each of its pairs.
+here, but it can make the rebuilt tree deeper, by a level for each of its pairs. That tree may then
+be too deep to extract from.

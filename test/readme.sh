@@ -1,21 +1,17 @@
 #!/bin/sh
-# Runs each example in README.md, and compares its output with the text block after it, if any.
+# Follows README.md as a new user would. It runs the commands that make a program, and then each
+# example in that program, which has to print the text block after it.
 set -eu
 
-mkdir -p tmp
-folder=$(mktemp -d tmp/readme_XXXXXX)
+folder=$(mktemp -d)
 trap 'rm -rf "$folder"' EXIT
+awk -v folder="$folder" -f test/support/examples.awk README.md
+ln -s "$PWD" "$folder/passages"
+cd "$folder"
+. ./setup.sh
 
-# Inside the package's own folder, it's imported without a scope.
-awk -v folder="$folder" '
-  /^```stet$/ { count += 1; file = folder "/example" count ".stet"; next }
-  /^```text$/ { file = folder "/example" count ".expected"; next }
-  /^```/ { file = ""; next }
-  file != "" { sub(/^import scope\//, "import "); print > file }
-' README.md
-
-for example in "$folder"/*.stet; do
-  name=${example%.stet}
-  stet run "$example" > "$name.printed"
-  if [ -f "$name.expected" ]; then diff "$name.expected" "$name.printed"; fi
+for example in "$folder"/example*.stet; do
+  cp "$example" src/main.stet
+  stet run > printed
+  diff "${example%.stet}.expected" printed
 done

@@ -6,10 +6,9 @@ set -eu
 . test/support/new_program.sh
 
 # This is README.md's first example, but it looks each tag's role up in a table.
-awk '
-  /^```/ { fences += 1; next }
-  fences == 1 && !/^fn role_of/ { print }
-' "$package/README.md" > src/main.stet
+mkdir -p tmp
+awk -v folder=tmp -f "$package/test/support/examples.awk" "$package/README.md"
+grep -v '^fn role_of' tmp/example1.stet > src/main.stet
 cat >> src/main.stet <<'END'
 
 const roles: Map<Text, Role> = Map.of_pairs([("doc", :block), ("p", :block), ("b", :inline)])
@@ -19,4 +18,4 @@ END
 
 stet release
 out/main > printed
-printf '%s\n' 'The {1}red{/1} car' 'La voiture ' | diff - printed
+diff tmp/example1.expected printed
