@@ -292,7 +292,7 @@ Carrying has these limits:
 
 ## What's proved, and what's tested
 
-Proved, for every document and whatever rewrites come back:
+These are proved, for every document and whatever rewrites come back:
 
 - Returning every segment unchanged rebuilds an equal tree, with nothing kept or unmatched.
 - Protected content isn't exposed. Changing what's inside a protected element changes no segment's
@@ -323,7 +323,24 @@ Proved, for every document and whatever rewrites come back:
 - If nothing was edited, the carried rewrites rebuild the same tree as the given ones.
 - `extract`, `rebuild` and `carry_over` end, and don't panic unless the stack or memory runs out.
 
-Where the proofs stop:
+These are only tested:
+
+- Anchors name the right sentence and placeholder, and don't depend on protected content.
+- A changed passage has no empty or neighboring text nodes.
+- An element that held something still does in the rebuilt tree, unless it's optional. What's proved
+  is the same rule for a segment's text and its required pairs.
+- `problem_with` finds no fault in an extracted segment's own text.
+- Reordering the rewrites changes nothing but the order of `left_over`.
+- Segments and rewrites can be sent as JSON, and a segment that was saved without hints still loads.
+- Each problem and reason has the right message.
+
+The tests also compare the segments, the reports and the rebuilt tree with a plain model, on random
+documents whose rewrites are reordered, faulty, blank, missing, repeated, conflicting or stale. That
+each single placeholder is put back exactly once is checked on every call, as well as proved.
+Carrying is compared with a model that scores every pair of segments, on random edits, and
+test/readme.sh runs this page's examples.
+
+The proofs stop short in these places:
 
 - A rewrite's own passage is whichever one has its id and source. Nothing proves that it was made
   for this version of the document, so after an edit, use `carry_over`.
@@ -336,38 +353,7 @@ Where the proofs stop:
   (proved.stet), and for the tags in demo/ and test/. They can't say that your `role_of` protects
   the right elements, or that it doesn't panic.
 - The proofs compare the code with a separate statement of each rule. A mistake in one of those
-  would be missed unless it broke another claim or a test. These are the ones to read:
-
-| File in src/ | Defines |
-|-|-|
-| views.stet | What may be shown of a document, and where its passages end |
-| numbering.stet | The segments that it gives |
-| hinting.stet | Their hints |
-| spacing.stet | How spacing is squeezed, in hints and in texts that are compared |
-| grammar.stet | What a segment's text means |
-| holding.stet | Which characters are invisible, and when a text or a pair holds something |
-| braces.stet | How the braces among a text's words are counted |
-| acceptance.stet, rewrites.stet | Which rewrites are accepted, and when a reason is true |
-| placing.stet | What the rebuilt tree should be |
-| protection.stet | How protected elements are counted |
-| likeness.stet | When segments read the same, and which candidates count |
-| entitlement.stet | What a segment's translation is, and what the four lists should have |
-
-Only tested:
-
-- Anchors, and that they don't depend on protected content.
-- That a changed passage has no empty or neighboring text nodes.
-- That an element that held something still does in the rebuilt tree, unless it's optional. What's
-  proved is the same rule for a segment's text and its required pairs.
-- That `problem_with` finds no fault in an extracted segment's own text.
-- That reordering the rewrites changes nothing but the order of `left_over`.
-- The JSON forms, including a segment that was saved without hints, and the wording of messages.
-
-The tests also compare the segments, the reports and the rebuilt tree with a plain model, on random
-documents whose rewrites are reordered, faulty, blank, missing, repeated, conflicting or stale. That
-each single placeholder is put back exactly once is checked on every call, as well as proved.
-Carrying is compared with a model that scores every pair of segments, on random edits, and
-test/readme.sh runs this page's examples.
+  would be missed unless it broke another claim or a test. The last section says where they are.
 
 Your release proves some of the package's claims again, for your own tags and `role_of`. That may be
 a function that would panic on a tag that you never use, as `roles[tag]` does. test/release.sh
@@ -392,3 +378,37 @@ A script's limit depends on what runs it, so a browser's may be lower. Near eith
 `rebuild` panics can depend on which passages were changed. A rewrite's own nesting uses no stack
 here, but it can make the rebuilt tree deeper, by a level for each of its pairs. That tree may then
 be too deep to extract from.
+
+## Working on the package
+
+A change has to pass `stet prove --thorough`, and then `stet test --thorough --scripts`. Run
+`sh slow/release_any_role_of.sh` as well, since those leave it out.
+
+passages.stet has the public names and their claims, and proved.stet has the laws that span several
+calls. Both are written in the terms that these files define, so read these to audit the rules:
+
+| File in src/ | Defines |
+|-|-|
+| views.stet | What may be shown of a document, and where its passages end |
+| numbering.stet | The segments that it gives |
+| hinting.stet | Their hints |
+| spacing.stet | How spacing is squeezed, in hints and in texts that are compared |
+| grammar.stet | What a segment's text means |
+| holding.stet | Which characters are invisible, and when a text or a pair holds something |
+| braces.stet | How the braces among a text's words are counted |
+| acceptance.stet | The rules that a rewrite has to keep, and when a problem is true of it |
+| rewrites.stet | Which rewrites are accepted, and when a reason is true |
+| placing.stet | What the rebuilt tree should be |
+| protection.stet | How protected elements are counted |
+| likeness.stet | When segments read the same, and which candidates count |
+| entitlement.stet | What a segment's translation is, and what the four lists should have |
+
+The rest of src/ has the types and the running code. Every lemma is in src/proofs/, with the terms
+that only proofs need. Two there are worth auditing too. `reads_as_its_passage` says that a
+segment's text reads back as its passage, and `numbers_agree` says that each placeholder is put back
+as the markup that it was sent out for.
+
+A module's own tests are beside it, and those in tests/ use the package as a caller would. There,
+the files named `random_…` make inputs, those named `…_model` say what should come of them, and
+those named `…_properties` check what has to hold whatever a model says. The scripts in test/ try
+large inputs, a JavaScript build, a release and this page.
