@@ -404,7 +404,7 @@ calls. Both are written in the terms that these files define, so read these to a
 | entitlement.stet | What a segment's translation is, and what the four lists should have |
 
 The rest of src/ has the types and the running code. Every lemma is in src/proofs/, with the terms
-that only proofs need. Two there are worth auditing too. `reads_as_its_passage` says that a
+that only proofs need. Two of the lemmas are worth auditing too. `reads_as_its_passage` says that a
 segment's text reads back as its passage, and `numbers_agree` says that each placeholder is put back
 as the markup that it was sent out for.
 

@@ -101,6 +101,7 @@ pub fn has_visible_char(text: Str) -> Bool {
   claim result == not shows_nothing(text)
 
   for char in text.chars {
+    // All that's been passed over is invisible.
     invariant shows_nothing(_rest) == shows_nothing(text)
 
     if is_visible(char) { return true }
